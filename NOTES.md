@@ -1,0 +1,14 @@
+# Notes
+
+## Open questions
+- **Can a build without the bug fail?** The spec only says that a broken build may pass. I assumed that it can't, so one recorded failure rules out every later build as the culprit. Failures with another cause must be left out of the file.
+- **Does "a single pass never clears a build" hold even when the odds say otherwise?** I took it strictly. If the bug has shown on 1,000 runs out of 1,000, one pass is strong evidence, but the command still asks for a second.
+- **What is the cost of switching?** I took it as a time that can be given for every switch, for switches to one build, or for one pair. The build that's in place is named by an option, since taking it from the last result would make the order of entry matter.
+
+## Rules that must always hold
+1. The same results give the same advice, in whatever order I enter them.
+2. A single pass never clears a build.
+3. I'm never told to test a build that I marked untestable.
+4. Suspects that no available test can separate are reported together.
+5. No change is blamed unless the bug was seen with it, and never seen before it.
+6. The trials that I'm told to run are the ones that teach the most for the time they take.
