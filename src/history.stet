@@ -1,0 +1,61 @@
+// The ordered builds, and what has been seen on each. A build is known by its position, from 0 for
+// the oldest.
+
+// The most runs that a history may have in all. Far beyond this, a float can't hold the effect of
+// one more run, and the advice would be rounding error.
+pub const max_runs = 1_000_000_000
+
+pub data Tally { passes: Size = 0, failures: Size = 0 }
+
+pub fn Tally.runs(self) -> Int { @passes + @failures }
+
+pub data Build { is_testable: Bool = true, tally: Tally = Tally {} }
+
+// One line of results, as the developer entered it.
+pub data Entry { build: Size, tally: Tally }
+
+// Adds up the entries for each build. Nothing after this sees the entries, or so their order.
+pub fn add_up(entries: [Entry], build_count: Size) -> List<Tally> {
+  require every entry in entries { entry.build < build_count }
+  require entries.sum(entry => entry.tally.runs()) <= max_runs
+
+  // Every result is counted once, for its own build.
+  claim result.size == build_count
+  claim every build in 0..build_count {
+    result[build].passes == entries.sum(entry => passes_on(build, entry))
+      and result[build].failures == entries.sum(entry => failures_on(build, entry))
+  }
+
+  var tallies = List.filled(build_count, Tally {})
+  for at, entry in entries {
+    invariant every tally in tallies {
+      tally.runs() <= entries[..at].sum(done => done.tally.runs())
+    }
+
+    tallies[entry.build].passes += entry.tally.passes
+    tallies[entry.build].failures += entry.tally.failures
+  }
+
+  tallies
+}
+
+spec fn passes_on(build: Int, entry: Entry) -> Int {
+  if entry.build == build { entry.tally.passes } else { 0 }
+}
+
+spec fn failures_on(build: Int, entry: Entry) -> Int {
+  if entry.build == build { entry.tally.failures } else { 0 }
+}
+
+pub proof fn order_of_entry_is_ignored(a: [Entry], b: [Entry], build_count: Size) {
+  require is_permutation(a, b)
+  require every entry in a { entry.build < build_count }
+  require a.sum(entry => entry.tally.runs()) <= max_runs
+
+  claim add_up(a, build_count) == add_up(b, build_count)
+}
+
+// The oldest build that has failed. The bug can't have started after it.
+pub fn first_failure(builds: [Build]) -> Size? {
+  builds.find_where(build => build.tally.failures > 0)
+}
