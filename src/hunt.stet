@@ -1,0 +1,155 @@
+// Reads the file in which a developer keeps the builds, the costs and the results of one hunt.
+// README.md describes its lines. Only the order of the `build` lines matters.
+import time
+import ./costs { Costs, Route, RunTime, SwitchTime }
+import ./history { Build, Entry, Tally }
+
+pub data Label { name: Text, description: Text }
+
+pub data Hunt { labels: List<Label>, builds: List<Build>, costs: Costs }
+  where labels.size == builds.size and builds.size > 0
+
+pub fn Hunt.find_build(self, name: Str) -> Size? { @labels.find_where(label => label.name == name) }
+
+// What's wrong with the file. The line number is none if something is missing from all of it.
+pub data Invalid { line_number: Int?, message: Text }
+
+// What's wrong with a line, before its number is known.
+data BadLine { message: Text }
+
+// What the lines have said so far.
+type Draft {
+  labels: List<Label> = [],
+  positions: Map<Text, Size> = Map(),
+  untestable: Set<Size> = Set(),
+  entries: List<Entry> = [],
+  total_runs: Int = 0,
+  run: RunTime? = none,
+  any_switch: SwitchTime? = none,
+  switches: Map<Route, SwitchTime> = Map(),
+}
+
+pub fn parse(text: Str) -> Hunt {
+  var draft = Draft {}
+
+  // The builds are read first, so that any other line can name one that's further down.
+  each_line(text, words => draft.read_build(words))
+  each_line(text, words => draft.read_fact(words))
+  draft.finish()
+}
+
+// Passes on the words of each line that isn't blank or a comment.
+fn each_line(text: Str, handle: fn([Str]) fails BadLine) {
+  for index, line in text.lines() {
+    if line.is_blank() or line.trim_start().starts_with("#") { continue }
+    handle(line.words().list()) catch e {
+      fail Invalid { line_number: index + 1, message: e.message }
+    }
+  }
+}
+
+fn Draft.read_build(edit self, words: [Str]) {
+  ["build", name, ..] = words else return
+  if @positions.has(name) {
+    fail BadLine { message: "there's already a build named {name}" }
+  }
+
+  @positions[name] = @labels.size
+  @labels.push(Label { name, description: words[2..].join(" ") })
+}
+
+fn Draft.read_fact(edit self, words: [Str]) {
+  match words {
+    ["build", _, ..] => {}
+    ["untestable", _, ..] => for name in words[1..] { @untestable.add(@position(name)) }
+    ["pass", name] => @record(name, Tally { passes: 1 })
+    ["pass", name, count] => @record(name, Tally { passes: parse_count(count) })
+    ["fail", name] => @record(name, Tally { failures: 1 })
+    ["fail", name, count] => @record(name, Tally { failures: parse_count(count) })
+    ["run", length] => @set_run(length)
+    ["switch", length] => @set_any_switch(length)
+    ["switch", to, length] => @set_switch(Route { from: none, to: @position(to) }, length)
+    ["switch", from, to, length] =>
+      @set_switch(Route { from: @position(from), to: @position(to) }, length)
+    else => fail BadLine { message: "expected {usage(words[0])}" }
+  }
+}
+
+table usage(keyword: Str) -> Str {
+  "build"      => "build NAME [DESCRIPTION]"
+  "untestable" => "untestable BUILD..."
+  "pass"       => "pass BUILD [COUNT]"
+  "fail"       => "fail BUILD [COUNT]"
+  "run"        => "run TIME"
+  "switch"     => "switch [[FROM] TO] TIME"
+  else         => "build, untestable, pass, fail, run or switch"
+}
+
+fn Draft.position(self, name: Str) -> Size {
+  @positions.get(name) else fail BadLine { message: "there's no build named {name}" }
+}
+
+fn Draft.record(edit self, name: Str, tally: Tally) {
+  if tally.runs() > history.max_runs - @total_runs {
+    fail BadLine { message: "there are more than {history.max_runs.with_commas()} runs in all" }
+  }
+
+  @entries.push(Entry { build: @position(name), tally })
+  @total_runs += tally.runs()
+}
+
+// A time can't be given twice, since the order of the lines would then choose between them.
+fn Draft.set_run(edit self, length: Str) {
+  if @run is not none {
+    fail BadLine { message: "the time of a run is already given" }
+  }
+
+  @run = RunTime.of(parse_time(length)) else fail BadLine { message: "a run has to take some time" }
+}
+
+fn Draft.set_any_switch(edit self, length: Str) {
+  if @any_switch is not none {
+    fail BadLine { message: "the time of a switch is already given" }
+  }
+
+  @any_switch = parse_time(length)
+}
+
+fn Draft.set_switch(edit self, route: Route, length: Str) {
+  if route.from == route.to {
+    fail BadLine { message: "a switch needs two different builds" }
+  }
+
+  if @switches.has(route) {
+    fail BadLine { message: "the time of this switch is already given" }
+  }
+
+  @switches[route] = parse_time(length)
+}
+
+fn parse_count(word: Str) -> Size {
+  if word.parse_digits(10) is some(count) and count <= history.max_runs { return count }
+  fail BadLine { message: "{word} isn't a count from 0 to {history.max_runs.with_commas()}" }
+}
+
+fn parse_time(word: Str) -> Duration {
+  if time.parse_duration(word) is some(length) and length >= 0s { return length }
+  fail BadLine { message: "{word} isn't a time, such as 45s or 1h30m" }
+}
+
+fn Draft.finish(take self) -> Hunt {
+  if @labels.is_empty() { fail missing("build NAME") }
+  run = @run else fail missing("run TIME")
+  any_switch = @any_switch else fail missing("switch TIME")
+
+  var builds = List<Build>()
+  for position, tally in history.add_up(@entries, @labels.size) {
+    builds.push(Build { is_testable: not @untestable.has(position), tally })
+  }
+
+  Hunt { labels: @labels, builds, costs: Costs { run, any_switch, switches: @switches } }
+}
+
+fn missing(form: Str) -> Invalid {
+  Invalid { line_number: none, message: "there has to be a line of the form {form}" }
+}

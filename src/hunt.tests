@@ -1,0 +1,69 @@
+const sample = """
+  # Results may come before the builds that they name.
+  fail c
+  run 30s
+  switch 5m
+  switch b 1h30m
+  switch a b 0s
+
+  build a Fix   bug #12
+  build b
+  \tbuild c
+  untestable b
+  pass a 3
+  pass a
+  fail a 0
+  pass c 2
+  """
+
+test "every kind of line is read" {
+  hunt = parse(sample)
+  expect hunt.labels.map(label => "{label.name}:{label.description}")
+    == ["a:Fix bug #12", "b:", "c:"]
+  expect hunt.builds == [
+    Build { tally: Tally { passes: 4 } },
+    Build { is_testable: false },
+    Build { tally: Tally { passes: 2, failures: 1 } },
+  ]
+  var expected = Costs { run: 30s, any_switch: 5m }
+  expected.switches[Route { from: none, to: 1 }] = 90m
+  expected.switches[Route { from: 0, to: 1 }] = 0s
+  expect hunt.costs == expected
+  expect hunt.find_build("c") == 2
+  expect hunt.find_build("d") is none
+}
+
+test "Windows line endings are read" { expect parse(sample.replace("\n", "\r\n")) == parse(sample) }
+
+// The problem with a file that has two builds and then these lines.
+fn problem_after_builds(lines: Str) -> Text {
+  _ = parse("build a\nbuild b\n{lines}") catch e {
+    return if e.line_number is some(number) { "{number}: {e.message}" } else { e.message }
+  }
+
+  "none"
+}
+
+test problem_after_builds {
+  "run 1s\nswitch 0s"            => "none"
+  "switch 0s"                    => "there has to be a line of the form run TIME"
+  "run 1s\nswitch a 1s"          => "there has to be a line of the form switch TIME"
+  "build a"                      => "3: there's already a build named a"
+  "build"                        => "3: expected build NAME [DESCRIPTION]"
+  "passed a"                     => "3: expected build, untestable, pass, fail, run or switch"
+  "pass a 1 2"                   => "3: expected pass BUILD [COUNT]"
+  "\n# note\nfail c"             => "5: there's no build named c"
+  "untestable a c"               => "3: there's no build named c"
+  "pass a -1"                    => "3: -1 isn't a count from 0 to 1,000,000,000"
+  "fail a 1000000001"            => "3: 1000000001 isn't a count from 0 to 1,000,000,000"
+  "pass a 1000000000\nfail b"    => "4: there are more than 1,000,000,000 runs in all"
+  "run 0s"                       => "3: a run has to take some time"
+  "run 30"                       => "3: 30 isn't a time, such as 45s or 1h30m"
+  "switch -1s"                   => "3: -1s isn't a time, such as 45s or 1h30m"
+  "run 1s\nrun 2s"               => "4: the time of a run is already given"
+  "switch 1s\nswitch 2s"         => "4: the time of a switch is already given"
+  "switch a b 1s\nswitch a b 2s" => "4: the time of this switch is already given"
+  "switch a a 1s"                => "3: a switch needs two different builds"
+}
+
+expect parse("run 1s\nswitch 1s") fails Invalid { line_number: none, .. }
