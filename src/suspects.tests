@@ -1,0 +1,25 @@
+import ./samples { tested, untestable, untested }
+
+fn spans(builds: [Build]) -> List<(Int, Int)> {
+  groups(builds).map(group => (Int(group.first), Int(group.last)))
+}
+
+test "with no failure, it may be that no build has the bug" {
+  expect spans([untested, tested(1000, 0)]) == [(0, 0), (1, 1), (2, 2)]
+}
+
+test "a failure rules out every later start" {
+  expect spans([untested, tested(9, 1), untested, tested(0, 1)]) == [(0, 0), (1, 1)]
+}
+
+test "untestable builds are grouped with the next build that can be tested" {
+  expect spans([untested, untestable, untestable, untested, tested(0, 1)])
+    == [(0, 0), (1, 3), (4, 4)]
+  expect spans([untested, untestable]) == [(0, 0), (1, 2)]
+  expect spans([untestable, untestable]) == [(0, 2)]
+}
+
+test "a failure still counts after its build has become untestable" {
+  lost = Build { ..tested(0, 1), is_testable: false }
+  expect spans([untested, untestable, lost, untested]) == [(0, 0), (1, 2)]
+}
