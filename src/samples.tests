@@ -5,3 +5,23 @@ pub const untested = Build {}
 pub const untestable = Build { is_testable: false }
 
 pub fn tested(passes: Size, failures: Size) -> Build { Build { tally: Tally { passes, failures } } }
+
+// A history that's small enough for a slow model. Most builds have no failure, so that many starts
+// stay possible.
+pub type SmallHistory = List<SmallBuild> where 1 <= it.size <= 7
+pub data SmallBuild { is_testable: Bool, passes: FewPasses, outcome: Outcome }
+pub type FewPasses = Int where 0 <= it <= 40
+
+pub table Outcome | failures: Size {
+  quiet           | 0
+  also_quiet      | 0
+  quiet_again     | 0
+  failed_once     | 1
+  failed_often    | 6
+}
+
+pub fn builds_of(history: SmallHistory) -> List<Build> {
+  history.map(small => {
+    Build { ..tested(small.passes, small.outcome.failures), is_testable: small.is_testable }
+  })
+}

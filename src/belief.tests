@@ -1,0 +1,39 @@
+import ./model
+import ./samples { SmallHistory, builds_of, tested, untested }
+
+fn chances(builds: [Build]) -> List<F64> { weigh(builds).starts.map(start => start.chance) }
+
+test "one pass makes a build less suspect, but not innocent" {
+  // After one failure, a broken build passes with a chance of 2/5.
+  [first, second] = chances([tested(1, 0), tested(0, 1)]) else panic("there are two starts")
+  expect first.is_near(2.0 / 7.0, 1e-12)
+  expect second.is_near(5.0 / 7.0, 1e-12)
+}
+
+test "a pass counts for less when the bug is rare" {
+  expect chances([tested(5, 0), tested(99, 1)])[0] > 0.48
+  expect chances([tested(5, 0), tested(1, 99)])[0] < 1e-6
+}
+
+test "before any result, it's even odds that no build has the bug" {
+  expect chances([untested, untested]).map(chance => chance.to_fixed(6))
+    == ["0.250000", "0.250000", "0.500000"]
+}
+
+test "huge counts don't overflow" {
+  expect chances([tested(300_000_000, 0), untested, tested(300_000_000, 300_000_000)])
+    == [0.0, 0.5, 0.5]
+}
+
+test "the odds match a model that tries each failure rate" (history: SmallHistory) {
+  builds = builds_of(history)
+  belief = weigh(builds)
+  worlds = model.worlds(builds)
+  expect belief.starts.size == worlds[worlds.size - 1].start + 1
+  for position, start in belief.starts {
+    expected = worlds.filter(world => world.start == position).sum(world => world.chance)
+    expect start.chance.is_near(expected, 1e-4)
+  }
+
+  expect belief.failure_rate().is_near(worlds.sum(world => world.chance * world.rate), 1e-4)
+}
