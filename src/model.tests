@@ -26,3 +26,31 @@ pub fn worlds(builds: [Build]) -> List<World> {
   total = found.sum(world => world.chance)
   found.map(world => World { ..world, chance: world.chance / total })
 }
+
+pub data Prospect { failure_chance: F64, bits: F64, mean_runs: F64 }
+
+// What comes of running a build until it fails, up to `runs` times. The bits are the doubt about
+// the culprit now, less the doubt that's expected afterward.
+pub fn prospect(builds: [Build], possible: [World], build: Int, runs: Int) -> Prospect {
+  // Starts can be told apart if they have different numbers of testable builds before them.
+  kinds = List.filled_by(builds.size + 1, start => builds[..start].count(it => it.is_testable))
+  var now = List.filled(kinds.size, 0.0), mean_runs = 0.0
+  var if_failed = copy now, if_passed = copy now
+  for world in possible {
+    is_broken = world.start <= build
+    all_pass = if is_broken { (1.0 - world.rate).powi(runs) } else { 1.0 }
+    mean_runs += world.chance * if is_broken { (1.0 - all_pass) / world.rate } else { F64(runs) }
+    now[kinds[world.start]] += world.chance
+    if_passed[kinds[world.start]] += world.chance * all_pass
+    if_failed[kinds[world.start]] += world.chance * (1.0 - all_pass)
+  }
+
+  bits = weighted_doubt(now) - weighted_doubt(if_failed) - weighted_doubt(if_passed)
+  Prospect { failure_chance: if_failed.sum(), bits, mean_runs }
+}
+
+// The entropy of these weights once they're scaled to add up to 1, times their total.
+fn weighted_doubt(weights: [F64]) -> F64 {
+  total = weights.sum()
+  weights.sum(weight => if weight > 0.0 { -weight * (weight / total).log2() } else { 0.0 })
+}

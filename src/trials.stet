@@ -1,0 +1,108 @@
+// What a batch of runs on each build would teach, and how long it would take.
+import ./belief { Belief }
+import ./costs { Costs }
+import ./history { Build }
+import ./libm { Libm }
+import ./suspects { Group }
+
+// Switch to a build, and run it up to `runs` times or until it fails.
+pub data Trial {
+  build: Size,
+  runs: Size,
+  failure_chance: F64,
+  bits: F64,     // How much it's expected to tell about which group has the culprit.
+  seconds: F64,  // The expected time, including the switch.
+}
+
+pub fn Trial.bits_per_second(self) -> F64 { @bits / @seconds }
+
+const batch_sizes = [
+  1, 2, 3, 5, 10, 20, 30, 50, 100, 200, 300, 500, 1000, 2000, 3000, 5000, 10_000, 20_000, 30_000,
+  50_000, 100_000, 200_000, 300_000, 500_000, 1_000_000,
+]
+
+// Less information than this is rounding error, which mustn't make a cheap, useless trial win.
+const negligible_bits = 1e-12
+
+// Running totals for one size of batch, over the starts that would make a build broken. Each term
+// is weighted by the chance of its starts.
+data Batch {
+  runs: Size,
+  failure_chance: F64 = 0.0,
+  runs_saved: F64 = 0.0,  // by stopping at the first failure
+  noise_bits: F64 = 0.0,  // the doubt about the outcome that would remain if the group were known
+}
+
+fn Batch.add_group(edit self, belief: Belief, group: Group) {
+  var failure_chance = 0.0
+  for start in belief.starts_in(group) {
+    forecast = start.rate.forecast(@runs)
+    failure_chance += start.chance * forecast.failure_chance
+    @runs_saved += start.chance * (F64(@runs) - forecast.mean_runs)
+  }
+
+  @failure_chance += failure_chance
+  group_chance = belief.chance_of(group)
+  if group_chance > 0.0 {
+    @noise_bits += group_chance * entropy(failure_chance / group_chance)
+  }
+}
+
+// The bits are the mutual information between the culprit's group and whether the batch fails. So a
+// trial earns nothing for what it can't settle inside a group.
+fn Batch.trial(self, build: Size, switch_time: Duration, run_time: Duration) -> Trial {
+  bits = entropy(@failure_chance) - @noise_bits
+  Trial {
+    build,
+    runs: @runs,
+    failure_chance: @failure_chance,
+    bits: if bits < negligible_bits { 0.0 } else { bits },
+    seconds: switch_time.float_seconds() + (F64(@runs) - @runs_saved) * run_time.float_seconds(),
+  }
+}
+
+// The uncertainty, in bits, of an event with this chance. Rounding can take a sum just past 1.
+fn entropy(chance: F64) -> F64 {
+  if chance <= 0.0 or chance >= 1.0 { return 0.0 }
+  -(chance * chance.log2() + (1.0 - chance) * Libm.log1p(-chance) / F64(2).ln())
+}
+
+// Returns the best trial of each testable build, in the order of the builds.
+pub fn best_of_each(builds: [Build], belief: Belief, costs: Costs, current: Size?) -> List<Trial> {
+  claim every trial in result {
+    trial.build < builds.size and builds[trial.build].is_testable
+  }
+
+  claim every position in 0..builds.size {
+    if builds[position].is_testable { result.any(trial => trial.build == position) }
+  }
+
+  groups = suspects.groups(builds)
+  var batches = batch_sizes.map(runs => Batch { runs })
+  var trials = List<Trial>(), groups_added = 0
+  for position, build in builds {
+    if not build.is_testable { continue }
+
+    // Each testable build ends one more group, until the possible starts run out.
+    if groups.get(groups_added) is some(group) {
+      for edit batch in batches { batch.add_group(belief, group) }
+      groups_added += 1
+    }
+
+    trials.push(best_batch(batches, position, costs.switch_time(current, position), costs.run))
+  }
+
+  trials
+}
+
+fn best_batch(batches: [Batch], build: Size, switch_time: Duration, run_time: Duration) -> Trial {
+  claim result.build == build
+
+  var best = batches[0].trial(build, switch_time, run_time)
+  for batch in batches[1..] {
+    trial = batch.trial(build, switch_time, run_time)
+    if trial.bits_per_second() > best.bits_per_second() { best = trial }
+  }
+
+  best
+}

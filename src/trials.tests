@@ -1,0 +1,54 @@
+import ./model
+import ./samples { SmallHistory, builds_of, tested, untestable, untested }
+
+fn plan(builds: [Build], switch_time: Duration, current: Size? = none) -> List<Trial> {
+  best_of_each(builds, belief.weigh(builds), Costs { run: 1s, any_switch: switch_time }, current)
+}
+
+fn best(trials: [Trial]) -> Trial {
+  trials.max_by(trial => trial.bits_per_second()) else panic("there's a testable build")
+}
+
+fn ending_in(newest: Build) -> List<Build> { List.filled(15, untested) + [newest] }
+
+test "a bug that always shows is found by halving" {
+  trial = best(plan(ending_in(tested(0, 100_000)), 0s))
+  expect (trial.build, trial.runs) == (7, 1)
+  expect trial.bits.is_near(1.0, 0.001)
+}
+
+test "the more a switch costs, the longer the batch" {
+  builds = ending_in(tested(45, 5))
+  expect [1s, 1m, 1h].map(switch_time => best(plan(builds, switch_time)).runs) == [10, 50, 100]
+}
+
+test "the build that's in place is preferred while it has something to teach" {
+  builds = ending_in(tested(45, 5))
+  expect best(plan(builds, 1h, 2)).build == 2
+  expect best(plan(builds, 100_000h, 15)).build != 15
+}
+
+test "an untestable build has no trial" {
+  expect plan([untested, untestable, tested(0, 1), untestable], 1m).map(trial => trial.build)
+    == [0, 2]
+}
+
+test "each trial is as good as the model says, and no other batch is better" (
+  history: SmallHistory,
+  switch_seconds: u8,
+) {
+  builds = builds_of(history)
+  worlds = model.worlds(builds)
+  for trial in plan(builds, Duration.from_seconds(switch_seconds)) {
+    expected = model.prospect(builds, worlds, trial.build, trial.runs)
+    expect trial.failure_chance.is_near(expected.failure_chance, 1e-3)
+    expect trial.bits.is_near(expected.bits, 1e-3)
+    expect (trial.seconds / (F64(switch_seconds) + expected.mean_runs)).is_near(1.0, 1e-3)
+
+    for runs in [1, 2, 3, 5, 10, 20, 30, 50, 100, 200, 500] {
+      other = model.prospect(builds, worlds, trial.build, runs)
+      other_worth = other.bits / (F64(switch_seconds) + other.mean_runs)
+      expect other_worth <= trial.bits_per_second() * 1.001 + 1e-9
+    }
+  }
+}
