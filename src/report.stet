@@ -1,0 +1,129 @@
+// Puts advice into words.
+import printf
+import unicode
+import ./advice { Advice }
+import ./belief { Belief }
+import ./hunt { Hunt }
+import ./suspects { Group }
+import ./trials { Trial }
+
+const max_groups_shown = 5
+
+pub fn render(hunt: Hunt, belief: Belief, advice: Advice) -> Text {
+  body = match advice {
+    :verdict(group) => verdict(hunt, belief, group)
+    :confirm(trial) => next_trial(hunt, trial)
+      + "One answer is likely enough, but it can't be named without more results from this build.\n"
+      + "\n{trial_table(hunt, [trial])}\n{suspect_table(hunt, belief)}"
+    :explore(best) =>
+      "{next_trial(hunt, best[0])}\n{trial_table(hunt, best)}\n{suspect_table(hunt, belief)}"
+  }
+
+  "{body}\n{rate_line(hunt, belief)}"
+}
+
+fn verdict(hunt: Hunt, belief: Belief, group: Group) -> Text {
+  is_only_group = group.first == 0 and group.last == suspects.latest_start(hunt.builds)
+  chance = if is_only_group { "100%" } else { percent(belief.chance_of(group)) }
+  if group.first == hunt.builds.size { return "Likely no build has the bug ({chance}).\n" }
+  if group.first == group.last {
+    return "Likely culprit ({chance}): {describe_start(hunt, group.first)}\n"
+  }
+
+  var rows = List<List<Text>>()
+  for start in group.first..=group.last {
+    rows.push(["", percent(belief.starts[start].chance), describe_start(hunt, start)])
+  }
+
+  "Likely one of these ({chance}), which no available test can separate:\n"
+    + unicode.format_table(rows, [:left, :right])
+}
+
+fn next_trial(hunt: Hunt, trial: Trial) -> Text {
+  name = build_name(hunt, trial.build)
+  if trial.runs == 1 { return "Next: test {name} once.\n" }
+  "Next: test {name} up to {trial.runs} times, and stop if it fails.\n"
+}
+
+fn trial_table(hunt: Hunt, best: [Trial]) -> Text {
+  var rows: List<List<Text>> = [["", "build", "runs", "time", "may fail", "bits gained"]]
+  for trial in best {
+    rows.push([
+      "",
+      build_name(hunt, trial.build),
+      "{trial.runs}",
+      rough_time(trial.seconds),
+      percent(trial.failure_chance),
+      trial.bits.to_fixed(3),
+    ])
+  }
+
+  "Best trials for the time:\n"
+    + unicode.format_table(rows, [:left, :left, :right, :right, :right, :right])
+}
+
+fn suspect_table(hunt: Hunt, belief: Belief) -> Text {
+  ranked = suspects.groups(hunt.builds).sorted_by(group => -belief.chance_of(group))
+  var rows = List<List<Text>>()
+  for group in ranked.first_items(max_groups_shown) {
+    rows.push(["", percent(belief.chance_of(group)), describe_group(hunt, group)])
+  }
+
+  others = ranked[rows.size..]
+  if not others.is_empty() {
+    count = others.sum(group => group.last - group.first + 1)
+    chance = others.sum(group => belief.chance_of(group))
+    rows.push(["", percent(chance), "({count.with_noun("other", "others")})"])
+  }
+
+  "Suspects:\n" + unicode.format_table(rows, [:left, :right])
+}
+
+fn rate_line(hunt: Hunt, belief: Belief) -> Text {
+  if suspects.latest_start(hunt.builds) == hunt.builds.size {
+    return "No failure has been recorded, so the bug may just be rare.\n"
+  }
+
+  rate = belief.failure_rate()
+  if rate >= 0.5 {
+    return "A broken build fails about {(rate * 100.0).to_fixed(0)}% of its runs.\n"
+  }
+
+  "A broken build fails about 1 run in {(1.0 / rate).to_fixed(0)}.\n"
+}
+
+fn describe_group(hunt: Hunt, group: Group) -> Text {
+  if group.first == group.last { return describe_start(hunt, group.first) }
+  span = "{start_name(hunt, group.first)} to {start_name(hunt, group.last)}"
+  "{span}: {group.last - group.first + 1} suspects that no available test can separate"
+}
+
+fn describe_start(hunt: Hunt, start: Size) -> Text {
+  name = start_name(hunt, start)
+  if start == hunt.labels.size or hunt.labels[start].description.is_empty() { return name }
+  "{name} {printf.replace_control_chars(hunt.labels[start].description)}"
+}
+
+// If the oldest build has the bug, nothing shows that it was the first to.
+fn start_name(hunt: Hunt, start: Size) -> Text {
+  if start == hunt.labels.size { return "(no build has the bug)" }
+  if start == 0 { "{build_name(hunt, 0)} (or earlier)" } else { build_name(hunt, start) }
+}
+
+fn build_name(hunt: Hunt, build: Size) -> Text {
+  printf.replace_control_chars(hunt.labels[build].name)
+}
+
+// This never rounds to 0% or 100%, which would read as proof.
+fn percent(chance: F64) -> Text {
+  if chance < 0.001 { return "<0.1%" }
+  if chance > 0.999 { return ">99.9%" }
+  "{(chance * 100.0).to_fixed(1)}%"
+}
+
+fn rough_time(seconds: F64) -> Text {
+  if seconds < 0.1 { return "<0.1s" }
+  if seconds < 60.0 { return "{seconds.to_fixed(1)}s" }
+  if seconds < 3600.0 { return "{(seconds / 60.0).to_fixed(1)}m" }
+  "{(seconds / 3600.0).to_fixed(1)}h"
+}
