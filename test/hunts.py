@@ -1,0 +1,60 @@
+#!/usr/bin/env python3
+"""Follows the advice of the built program, $PROGRAM, to the end of hunts for planted bugs."""
+import os
+import random
+import re
+import subprocess
+
+BUILDS = 64
+HUNTS = 40
+MAX_ROUNDS = 3000
+
+
+def hunt(rng, rate, run_seconds, switch_seconds):
+    """Returns whether the verdict was right, the rounds of advice, and the seconds of testing."""
+    culprit = rng.randrange(BUILDS)
+    untestable = set(rng.sample(range(BUILDS - 1), 8))
+    lines = [f"run {run_seconds}s", f"switch {switch_seconds}s"]
+    lines += [f"build b{build}" for build in range(BUILDS)]
+    lines += [f"untestable b{build}" for build in sorted(untestable)]
+    current, seconds = None, 0
+    for rounds in range(MAX_ROUNDS):
+        options = [] if current is None else ["--current", f"b{current}"]
+        advice = subprocess.run(
+            [os.environ["PROGRAM"], *options],
+            input="\n".join(lines), text=True, capture_output=True, check=True,
+        ).stdout
+        if advice.startswith("Likely"):
+            named = {int(number) for number in re.findall(r"\bb(\d+)", advice)}
+            for build in untestable:
+                assert (build in named) == (build + 1 in named), advice
+            return culprit in named, rounds, seconds
+
+        step = re.match(r"Next: test b(\d+) (?:once|up to (\d+) times)", advice)
+        build, runs = int(step[1]), int(step[2] or 1)
+        assert build not in untestable, advice
+        if build != current:
+            current = build
+            seconds += switch_seconds
+        for _ in range(runs):
+            seconds += run_seconds
+            has_failed = build >= culprit and rng.random() < rate
+            lines.append(f"{'fail' if has_failed else 'pass'} b{build}")
+            if has_failed:
+                break
+    raise AssertionError(f"no verdict after {MAX_ROUNDS} rounds:\n{advice}")
+
+
+# The bug's failure rate, the seconds for a run and for a switch, and the most that a hunt may
+# take on average. That's about a third more than it takes today, so worse advice is noticed.
+CASES = [(1.0, 10, 60, 750), (0.3, 10, 0, 720), (0.1, 10, 300, 5500), (0.02, 1, 60, 1850)]
+
+for rate, run_seconds, switch_seconds, max_seconds in CASES:
+    rng = random.Random(1)
+    results = [hunt(rng, rate, run_seconds, switch_seconds) for _ in range(HUNTS)]
+    right, rounds, seconds = (sum(column) / HUNTS for column in zip(*results))
+    print(f"rate {rate}: {right:.0%} right, in {rounds:.0f} rounds and {seconds:.0f} s on average")
+
+    # A true 95% gives fewer than 34 right out of 40 about once in 300 tries.
+    assert right >= 0.85
+    assert seconds <= max_seconds
