@@ -11,4 +11,4 @@
 3. I'm never told to test a build that I marked untestable.
 4. Suspects that no available test can separate are reported together.
 5. No change is blamed unless the bug was seen with it, and never seen before it.
-6. The trials that I'm told to run are the ones that teach the most for the time they take.
+6. The trials that I'm told to run are the ones that teach the most for the time they take. To save me asking again after every run, a batch that needs no switch may be up to a fifth less efficient than the best.

@@ -24,6 +24,11 @@ const batch_sizes = [
 // Less information than this is rounding error, which mustn't make a cheap, useless trial win.
 const negligible_bits = 1e-12
 
+// A longer batch that needs no switch is preferred if it teaches at this share of the best pace. In
+// simulated hunts, that took the same testing time and as little as a tenth of the rounds of
+// advice.
+const good_enough_share = 0.8
+
 // Running totals for one size of batch, over the starts that would make a build broken. Each term
 // is weighted by the chance of its starts.
 data Batch {
@@ -98,11 +103,12 @@ pub fn best_of_each(builds: [Build], belief: Belief, costs: Costs, current: Size
 fn best_batch(batches: [Batch], build: Size, switch_time: Duration, run_time: Duration) -> Trial {
   claim result.build == build
 
-  var best = batches[0].trial(build, switch_time, run_time)
-  for batch in batches[1..] {
-    trial = batch.trial(build, switch_time, run_time)
-    if trial.bits_per_second() > best.bits_per_second() { best = trial }
-  }
+  options = batches.map(batch => batch.trial(build, switch_time, run_time))
+  best = options.max_by(trial => trial.bits_per_second()) else panic("there's always a batch")
+  if switch_time > 0s { return best }
 
-  best
+  // With no switch to pay for, a single run is nearly always the most efficient, and the developer
+  // would have to come back for advice after each one.
+  options.last_where(trial => trial.bits_per_second() > best.bits_per_second() * good_enough_share)
+    else best
 }

@@ -28,6 +28,10 @@ test "the build that's in place is preferred while it has something to teach" {
   expect best(plan(builds, 100_000h, 15)).build != 15
 }
 
+test "a rare bug is tested in batches even when there's no switch to pay for" {
+  expect best(plan(ending_in(tested(5000, 5)), 0s)).runs >= 100
+}
+
 test "an untestable build has no trial" {
   expect plan([untested, untestable, tested(0, 1), untestable], 1m).map(trial => trial.build)
     == [0, 2]
@@ -48,7 +52,8 @@ test "each trial is as good as the model says, and no other batch is better" (
     for runs in [1, 2, 3, 5, 10, 20, 30, 50, 100, 200, 500] {
       other = model.prospect(builds, worlds, trial.build, runs)
       other_worth = other.bits / (F64(switch_seconds) + other.mean_runs)
-      expect other_worth <= trial.bits_per_second() * 1.001 + 1e-9
+      share = if switch_seconds == 0 { 0.8 } else { 1.0 }
+      expect other_worth * share <= trial.bits_per_second() * 1.001 + 1e-9
     }
   }
 }

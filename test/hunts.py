@@ -7,7 +7,7 @@ import subprocess
 
 BUILDS = 64
 HUNTS = 40
-MAX_ROUNDS = 3000
+MAX_ROUNDS = 300
 
 
 def hunt(rng, rate, run_seconds, switch_seconds):
@@ -58,3 +58,4 @@ for rate, run_seconds, switch_seconds, max_seconds in CASES:
     # A true 95% gives fewer than 34 right out of 40 about once in 300 tries.
     assert right >= 0.85
     assert seconds <= max_seconds
+    assert rounds <= 25
