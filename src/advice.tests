@@ -56,3 +56,8 @@ test "the advice follows the model's odds, and lists the best trial first" (hist
     }
   }
 }
+
+test "at the highest confidence, the advice still aims at the last doubt" {
+  expect advice_for([untested, tested(13, 0), tested(5, 10)], 0.999999)
+    is :explore([Trial { build: 1, .. }, ..])
+}

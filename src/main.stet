@@ -9,8 +9,9 @@ import ./belief
 import ./hunt { Hunt }
 import ./report
 
-// Above 50, only one answer can qualify. No number of passes reaches 100.
-type Confidence = F64 where 50.0 < it < 100.0, "has to be above 50 and below 100"
+// Above 50, only one answer can qualify. Much nearer to 100, what the last trials would teach is
+// lost in rounding, and the advice would go in circles.
+type Confidence = F64 where 50.0 < it <= 99.9999, "has to be above 50 and at most 99.9999"
 
 // Says which build to test next for a bug that only appears sometimes, or names the likely culprit.
 // FILE, or standard input, has lines like these:

@@ -139,7 +139,7 @@ test "mistakes are reported with their exit codes" with scenarios {
     expect run_command("hunt.txt --current r9")
       == refusal(2, "--current: there's no build named r9")
     expect run_command("hunt.txt --confidence 100")
-      == refusal(2, "--confidence: has to be above 50 and below 100 (see --help)")
+      == refusal(2, "--confidence: has to be above 50 and at most 99.9999 (see --help)")
   })
 }
 

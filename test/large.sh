@@ -1,0 +1,27 @@
+#!/bin/sh
+# Gives the built program, $PROGRAM, a long history with the most runs that it allows.
+set -eu
+
+awk 'BEGIN {
+  print "run 1ms"; print "switch 1m"
+  for (i = 0; i < 100000; i++) print "build b" i "\npass b" i " 9999"
+  print "fail b99999"; print "pass b0 99999"
+}' > hunt.txt
+"$PROGRAM" hunt.txt > out
+grep -q '^Next: test b[0-9]* up to ' out
+if grep -qiE 'nan|inf' out; then cat out; exit 1; fi
+
+echo 'pass b0' >> hunt.txt
+code=0
+"$PROGRAM" hunt.txt 2> err || code=$?
+test "$code" = 1
+grep -q 'more than 1,000,000,000 runs' err
+
+# The oldest build is so unlikely to be broken that a trial there teaches nothing measurable. Its
+# one pass still doesn't clear it, and just one more is asked for.
+awk 'BEGIN {
+  print "run 1s"; print "switch 1m"; print "build old"; print "pass old"
+  for (i = 0; i < 100000; i++) print "build b" i "\nuntestable b" i
+  print "build new"; print "fail new 999999999"
+}' | "$PROGRAM" > out
+grep -qxF 'Next: test old once.' out
