@@ -84,6 +84,18 @@ test "each kind of answer is put into words" with scenarios {
   })
 }
 
+test "if the newest builds can't be tested, an unseen bug may be in them or nowhere"
+    with scenarios {
+  with_tool(() => {
+    expect advice_after("untestable r107 r108")
+      .contains("62.5%  r107 or later, or no build at all: no available test can separate these\n")
+    expect advice_after("untestable r107 r108\npass r106 1000").starts_with("""
+      Likely one of these (98.3%), which no available test can separate:
+         9.8%  r107 Rename the flags
+      """)
+  })
+}
+
 test "the options and the switching times change the advice" with scenarios {
   with_tool(() => {
     expect advice_after(first_results, "--current r102").starts_with("Next: test r102")

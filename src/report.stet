@@ -94,7 +94,12 @@ fn rate_line(hunt: Hunt, belief: Belief) -> Text {
 
 fn describe_group(hunt: Hunt, group: Group) -> Text {
   if group.first == group.last { return describe_start(hunt, group.first) }
-  span = "{start_name(hunt, group.first)} to {start_name(hunt, group.last)}"
+  first = start_name(hunt, group.first)
+  if group.last == hunt.labels.size {
+    return "{first} or later, or no build at all: no available test can separate these"
+  }
+
+  span = "{first} to {start_name(hunt, group.last)}"
   "{span}: {group.last - group.first + 1} suspects that no available test can separate"
 }
 
