@@ -12,3 +12,16 @@
 4. Suspects that no available test can separate are reported together.
 5. No change is blamed unless the bug was seen with it, and never seen before it.
 6. The trials that I'm told to run are the ones that teach the most for the time they take. To save me asking again after every run, a batch that needs no switch may be up to a fifth less efficient than the best.
+
+## Other rules
+- The builds start out equally suspect. Until a failure is recorded, it's even odds that none of them has the bug, and enough passes end the hunt with that answer.
+- Before any result, a broken build is expected to fail one run in three, with one chance in ten that its rate is below 1%.
+- If the oldest build is the culprit, it's shown with "(or earlier)".
+- Results on an untestable build still count, since it may have been testable once.
+- If an answer is likely enough but lacks a second pass just before it, or a failure of its own, the advice is to test that build, whatever the switch costs.
+- If no test could change the answer, it's given at once, even with no results.
+- A batch has 1, 2, 3 or 5 times a power of ten runs, up to a million. A tie between builds goes to the older one.
+- At most three trials are shown, and none that's under half as good as the best. At most five groups of suspects are listed, and the rest are added up.
+- A chance is never rounded to 0% or 100%. A verdict says 100% only if failures and untestable builds leave no other answer.
+- A build's name is one word, and case matters. Giving a name or a time twice is a mistake.
+- The confidence has to be above 50 and at most 99.9999.
