@@ -50,6 +50,10 @@ test problem_after_builds {
   "run 1s\nswitch a 1s"          => "there has to be a line of the form switch TIME"
   "build a"                      => "3: there's already a build named a"
   "build"                        => "3: expected build NAME [DESCRIPTION]"
+  "untestable"                   => "3: expected untestable BUILD..."
+  "fail"                         => "3: expected fail BUILD [COUNT]"
+  "run 1m 30s"                   => "3: expected run TIME"
+  "switch"                       => "3: expected switch [[FROM] TO] TIME"
   "passed a"                     => "3: expected build, untestable, pass, fail, run or switch"
   "pass a 1 2"                   => "3: expected pass BUILD [COUNT]"
   "\n# note\nfail c"             => "5: there's no build named c"

@@ -16,5 +16,9 @@ code=0
 test "$code" = 2
 grep -q 'no such file or folder' err
 
+code=0
+"$PROGRAM" hunt.txt > /dev/full 2> err || code=$?
+test "$code" = 3
+
 "$PROGRAM" --help > out
 grep -q usage out
