@@ -105,6 +105,203 @@ test "the options and the switching times change the advice" with scenarios {
   })
 }
 
+fn numbered_builds(count: Size) -> Text { List.filled_by(count, at => "build b{at}\n").join("") }
+
+fn four_builds(line: Str) -> Text {
+  numbered_builds(4) + "run 30s\nswitch 5m\n{line}\npass b3 6\nfail b3 2\n"
+}
+
+fn eight_builds(line: Str) -> Text {
+  numbered_builds(8) + "run 10m\nswitch 2m\n{line}\npass b7 9\nfail b7 1\n"
+}
+
+fn expect_advice(input: Str, options: Str, expected: Str) {
+  scenarios.run(main, autostart: false, files: [("hunt.txt", input)], () => {
+    expect run_command("hunt.txt {options}") == CommandResult { stdout: expected }
+  })
+}
+
+test "it stays on the build that's in place while that teaches more than a switch" with scenarios {
+  expected = """
+    Next: test b1 up to 5 times, and stop if it fails.
+
+    Best trials for the time:
+      build  runs  time  may fail  bits gained
+      b1        5  2.4m      5.1%        0.182
+      b2       10  8.5m     46.4%        0.653
+
+    Suspects:
+      44.4%  b2
+      44.4%  b3
+       5.6%  b0 (or earlier)
+       5.6%  b1
+
+    A broken build fails about 1 run in 4.
+
+    """
+  expect_advice(four_builds("pass b1 10"), "--current b1", expected)
+}
+
+test "it switches once the build that's in place teaches less" with scenarios {
+  expected = """
+    Next: test b2 up to 10 times, and stop if it fails.
+
+    Best trials for the time:
+      build  runs  time  may fail  bits gained
+      b2       10  8.5m     45.5%        0.664
+      b1        5  2.5m      3.8%        0.145
+
+    Suspects:
+      45.6%  b2
+      45.6%  b3
+       4.4%  b0 (or earlier)
+       4.4%  b1
+
+    A broken build fails about 1 run in 4.
+
+    """
+  expect_advice(four_builds("pass b1 12"), "--current b1", expected)
+}
+
+test "a row is shown if its build is worth over half of the first, whatever its batch"
+    with scenarios {
+  expected = """
+    Next: test b2 up to 10 times, and stop if it fails.
+
+    Best trials for the time:
+      build  runs  time  may fail  bits gained
+      b2       10  8.5m     44.4%        0.682
+      b1        5  2.5m      1.9%        0.087
+
+    Suspects:
+      47.4%  b2
+      47.4%  b3
+       2.6%  b0 (or earlier)
+       2.6%  b1
+
+    A broken build fails about 1 run in 4.
+
+    """
+  expect_advice(four_builds("pass b1 17"), "--current b1", expected)
+}
+
+test "a row isn't shown if its build is worth less than that" with scenarios {
+  expected = """
+    Next: test b2 up to 10 times, and stop if it fails.
+
+    Best trials for the time:
+      build  runs  time  may fail  bits gained
+      b2       10  8.5m     44.3%        0.685
+
+    Suspects:
+      47.7%  b2
+      47.7%  b3
+       2.3%  b0 (or earlier)
+       2.3%  b1
+
+    A broken build fails about 1 run in 4.
+
+    """
+  expect_advice(four_builds("pass b1 18"), "--current b1", expected)
+}
+
+test "the build that's in place is listed by its worth, and keeps its longer batch" with scenarios {
+  expected = """
+    Next: test b2 up to 2 times, and stop if it fails.
+
+    Best trials for the time:
+      build  runs   time  may fail  bits gained
+      b2        2  21.5m      8.8%        0.135
+      b3        3  30.2m     16.0%        0.182
+      b4       10   1.3h     40.0%        0.382
+
+    Suspects:
+      12.5%  b0 (or earlier)
+      12.5%  b1
+      12.5%  b2
+      12.5%  b3
+      12.5%  b4
+      37.5%  (3 others)
+
+    A broken build fails about 1 run in 8.
+
+    """
+  expect_advice(eight_builds(""), "--current b4", expected)
+}
+
+test "a build whose switch is 0s is ranked like one that's in place" with scenarios {
+  expected = """
+    Next: test b3 up to 5 times, and stop if it fails.
+
+    Best trials for the time:
+      build  runs   time  may fail  bits gained
+      b3        5  44.6m     22.5%        0.272
+      b2        2  21.5m      8.8%        0.135
+      b1        2  21.7m      5.9%        0.126
+
+    Suspects:
+      12.5%  b0 (or earlier)
+      12.5%  b1
+      12.5%  b2
+      12.5%  b3
+      12.5%  b4
+      37.5%  (3 others)
+
+    A broken build fails about 1 run in 8.
+
+    """
+  expect_advice(eight_builds("switch b7 b3 0s"), "--current b7", expected)
+}
+
+test "when every switch is free, the builds are still ranked by their worth" with scenarios {
+  expected = """
+    Next: test b2 up to 10 times, and stop if it fails.
+
+    Best trials for the time:
+      build  runs  time  may fail  bits gained
+      b2       10  4.4m     22.6%        0.393
+      b1        5  2.4m      9.8%        0.215
+      b3       20  6.9m     47.2%        0.570
+
+    Suspects:
+      20.4%  b3
+      20.4%  b4
+      20.4%  b5
+      12.9%  b0 (or earlier)
+      12.9%  b1
+      12.9%  (1 other)
+
+    A broken build fails about 1 run in 9.
+
+    """
+  input = numbered_builds(6) + "run 30s\nswitch 0s\npass b2 4\npass b5 18\nfail b5 2\n"
+  expect_advice(input, "", expected)
+}
+
+test "an untestable build has no row, even if it's in place" with scenarios {
+  expected = """
+    Next: test b2 up to 2 times, and stop if it fails.
+
+    Best trials for the time:
+      build  runs   time  may fail  bits gained
+      b2        2  21.5m      8.8%        0.135
+      b3        3  30.2m     16.0%        0.182
+      b1        2  21.7m      5.9%        0.126
+
+    Suspects:
+      25.0%  b4 to b5: 2 suspects that no available test can separate
+      12.5%  b0 (or earlier)
+      12.5%  b1
+      12.5%  b2
+      12.5%  b3
+      25.0%  (2 others)
+
+    A broken build fails about 1 run in 8.
+
+    """
+  expect_advice(eight_builds("untestable b4"), "--current b4", expected)
+}
+
 type BuildNumber = Int where 101 <= it <= 108
 data Run { build: BuildNumber, passes: u8, has_failed: Bool }
 
