@@ -1,3 +1,4 @@
+import ./costs { Route }
 import ./model
 import ./samples { SmallHistory, builds_of, tested, untestable, untested }
 
@@ -60,4 +61,75 @@ test "the advice follows the model's odds, and lists the best trial first" (hist
 test "at the highest confidence, the advice still aims at the last doubt" {
   expect advice_for([untested, tested(13, 0), tested(5, 10)], 0.999999)
     is :explore([Trial { build: 1, .. }, ..])
+}
+
+// The model's figures are right to about a part in a thousand.
+fn is_about_at_least(value: F64, least: F64) -> Bool { value * 1.001 + 1e-9 >= least }
+
+// `prospects` has the model's figures for every batch on each build, by its number of runs.
+fn expect_best_trials(
+  builds: [Build],
+  prospects: [Map<Int, model.Prospect>],
+  switch_seconds: [Int],
+  rows: [Trial],
+) {
+  var worths = Map<Size, F64>()
+  for position, build in builds {
+    if not build.is_testable { continue }
+    efficiencies = prospects[position].map((_, batch) => batch.efficiency(switch_seconds[position]))
+    worths[position] = efficiencies.max() else panic("there's always a batch")
+  }
+
+  // No batch on any build beats a trial that pays for a switch. One that doesn't pay has at least
+  // four fifths of the best pace.
+  next = rows[0]
+  pace = prospects[next.build][next.runs].efficiency(switch_seconds[next.build])
+  share = if switch_seconds[next.build] > 0 { 1.0 } else { 0.8 }
+  for _, worth in worths { expect is_about_at_least(pace, worth * share) }
+
+  // Each row has the best build of those that are left, and is worth over half of the first.
+  half = worths[next.build] / 2.0
+  for row in rows {
+    worth = worths.swap_remove(row.build) else panic("a row's build is testable, and shown once")
+    expect is_about_at_least(worth, half)
+    for _, other in worths { expect is_about_at_least(worth, other) }
+  }
+
+  // No such build is left out while there's room for it.
+  expect rows.size <= 3
+  if rows.size < 3 {
+    for _, worth in worths { expect is_about_at_least(half, worth) }
+  }
+}
+
+test "whatever is in place and whatever a switch costs, the trials are the model's best" (
+  history: SmallHistory,
+  special_build: u8,
+  special_seconds: u8,
+) {
+  // The untested builds keep most hunts open, even if the history begins with a failure.
+  builds = [untested, untested] + builds_of(history)
+  odds = belief.weigh(builds)
+  worlds = model.worlds(builds)
+  prospects = List.filled_by(builds.size, build => {
+    Map.of(model.batch_sizes(), runs => (runs, model.prospect(builds, worlds, build, runs)))
+  })
+
+  // One build has a switching time of its own. The position past the newest build stands for none.
+  special = Int(special_build) % builds.size
+  for own_seconds in [0, Int(special_seconds)] {
+    for usual_seconds in [0, 1, 2, 4, 8, 15, 30, 60, 120, 250, 3600] {
+      var costs = Costs { run: 1s, any_switch: Duration.from_seconds(usual_seconds) }
+      costs.switches[Route { from: none, to: special }] = Duration.from_seconds(own_seconds)
+      for in_place in 0..=builds.size {
+        current: Size? = if in_place < builds.size { in_place } else { none }
+        :explore(rows) = advise(builds, odds, costs, current, 0.999999) else return
+        switch_seconds = List.filled_by(builds.size, build => {
+          if build == in_place { 0 } else if build == special { own_seconds } else { usual_seconds }
+        })
+
+        expect_best_trials(builds, prospects, switch_seconds, rows)
+      }
+    }
+  }
 }

@@ -54,3 +54,15 @@ fn weighted_doubt(weights: [F64]) -> F64 {
   total = weights.sum()
   weights.sum(weight => if weight > 0.0 { -weight * (weight / total).log2() } else { 0.0 })
 }
+
+// A batch has 1, 2, 3 or 5 times a power of ten runs, up to a million.
+pub fn batch_sizes() -> List<Int> {
+  List.filled_by(7, power => 10.pow(power))
+    .flat_map(scale => [1, 2, 3, 5].map(digit => digit * scale))
+    .filter(runs => runs <= 1_000_000)
+}
+
+// Bits per second, if a run takes a second.
+pub fn Prospect.efficiency(self, switch_seconds: Int) -> F64 {
+  @bits / (F64(switch_seconds) + @mean_runs)
+}
