@@ -3,7 +3,7 @@ import ./belief { Belief }
 import ./costs { Costs }
 import ./history { Build }
 import ./suspects { Group }
-import ./trials { Trial }
+import ./trials { Candidate, Trial }
 
 pub type Advice =
   | verdict(Group)        // The bug started in this group.
@@ -57,7 +57,8 @@ pub fn advise(
 
   build = build_to_confirm(builds, leader) else return :verdict(leader)
   candidates = trials.best_of_each(builds, belief, costs, current)
-  :confirm(candidates.first_where(trial => trial.build == build) else panic("it's testable"))
+  chosen = candidates.first_where(it => it.trial.build == build) else panic("it's testable")
+  :confirm(chosen.trial)
 }
 
 // The odds alone don't name a group, since they can rest on one pass, or just on the group's size.
@@ -71,22 +72,21 @@ fn build_to_confirm(builds: [Build], group: Group) -> Size? {
   none
 }
 
-// The best few trials, best first, leaving out any that's under half as good as the best. A tie
-// goes to the older build.
-fn shortlist(candidates: [Trial]) -> List<Trial> {
+// The trials of the few builds that are worth most, best first. Each later one is worth over half
+// of the first, and a tie goes to the older build.
+fn shortlist(candidates: [Candidate]) -> List<Trial> {
   require candidates.size > 0
 
   claim result.size > 0
   claim every trial in result {
-    any candidate in candidates { candidate.build == trial.build }
+    any candidate in candidates { candidate.trial.build == trial.build }
   }
 
-  ranked = candidates.sorted_by(trial => -trial.bits_per_second())
-  var best: List<Trial> = [ranked[0]]
-  for trial in ranked[1..] {
-    if best.size < max_trials_shown
-        and trial.bits_per_second() > ranked[0].bits_per_second() / 2.0 {
-      best.push(trial)
+  ranked = candidates.sorted_by(candidate => -candidate.worth)
+  var best: List<Trial> = [ranked[0].trial]
+  for candidate in ranked[1..] {
+    if best.size < max_trials_shown and candidate.worth > ranked[0].worth / 2.0 {
+      best.push(candidate.trial)
     }
   }
 

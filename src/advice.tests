@@ -51,7 +51,7 @@ test "the advice follows the model's odds, and lists the best trial first" (hist
     :confirm(_) => {}
     :explore(best) => {
       candidates = trials.best_of_each(builds, belief.weigh(builds), some_costs, none)
-      expect candidates.all(other => other.bits_per_second() <= best[0].bits_per_second())
+      expect candidates.all(other => other.trial.bits_per_second() <= best[0].bits_per_second())
       expect best.map(trial => -trial.bits_per_second()).is_sorted()
       expect best.size <= 3
     }
@@ -61,6 +61,21 @@ test "the advice follows the model's odds, and lists the best trial first" (hist
 test "at the highest confidence, the advice still aims at the last doubt" {
   expect advice_for([untested, tested(13, 0), tested(5, 10)], 0.999999)
     is :explore([Trial { build: 1, .. }, ..])
+}
+
+fn shown(worths: [F64]) -> List<Size> {
+  candidates = List.filled_by(worths.size, build => {
+    trial = Trial { build, runs: 1, failure_chance: 0.5, bits: 1.0, seconds: 1.0 }
+    Candidate { trial, worth: worths[build] }
+  })
+
+  shortlist(candidates).map(trial => trial.build)
+}
+
+test "a tie goes to the older build, and a build that's worth just half isn't shown" {
+  expect shown([3.0, 4.0, 3.0, 4.0]) == [1, 3, 0]
+  expect shown([2.0, 4.0, 2.001]) == [1, 2]
+  expect shown([0.0, 0.0]) == [0]
 }
 
 // The model's figures are right to about a part in a thousand.

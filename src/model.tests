@@ -57,7 +57,8 @@ fn weighted_doubt(weights: [F64]) -> F64 {
 
 // A batch has 1, 2, 3 or 5 times a power of ten runs, up to a million.
 pub fn batch_sizes() -> List<Int> {
-  List.filled_by(7, power => 10.pow(power))
+  List
+    .filled_by(7, power => 10.pow(power))
     .flat_map(scale => [1, 2, 3, 5].map(digit => digit * scale))
     .filter(runs => runs <= 1_000_000)
 }

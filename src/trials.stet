@@ -16,6 +16,10 @@ pub data Trial {
 
 pub fn Trial.bits_per_second(self) -> F64 { @bits / @seconds }
 
+// The trial to offer for a build. Builds are compared by `worth`, the bits per second of their most
+// efficient batch, since the trial may be a longer one.
+pub data Candidate { trial: Trial, worth: F64 }
+
 const batch_sizes = [
   1, 2, 3, 5, 10, 20, 30, 50, 100, 200, 300, 500, 1000, 2000, 3000, 5000, 10_000, 20_000, 30_000,
   50_000, 100_000, 200_000, 300_000, 500_000, 1_000_000,
@@ -72,19 +76,24 @@ fn entropy(chance: F64) -> F64 {
   -(chance * chance.log2() + (1.0 - chance) * Libm.log1p(-chance) / F64(2).ln())
 }
 
-// Returns the best trial of each testable build, in the order of the builds.
-pub fn best_of_each(builds: [Build], belief: Belief, costs: Costs, current: Size?) -> List<Trial> {
-  claim every trial in result {
-    trial.build < builds.size and builds[trial.build].is_testable
+// Returns a candidate for each testable build, in the order of the builds.
+pub fn best_of_each(
+  builds: [Build],
+  belief: Belief,
+  costs: Costs,
+  current: Size?,
+) -> List<Candidate> {
+  claim every candidate in result {
+    candidate.trial.build < builds.size and builds[candidate.trial.build].is_testable
   }
 
   claim every position in 0..builds.size {
-    if builds[position].is_testable { result.any(trial => trial.build == position) }
+    if builds[position].is_testable { result.any(candidate => candidate.trial.build == position) }
   }
 
   groups = suspects.groups(builds)
   var batches = batch_sizes.map(runs => Batch { runs })
-  var trials = List<Trial>(), groups_added = 0
+  var candidates = List<Candidate>(), groups_added = 0
   for position, build in builds {
     if not build.is_testable { continue }
 
@@ -94,21 +103,28 @@ pub fn best_of_each(builds: [Build], belief: Belief, costs: Costs, current: Size
       groups_added += 1
     }
 
-    trials.push(best_batch(batches, position, costs.switch_time(current, position), costs.run))
+    switch_time = costs.switch_time(current, position)
+    candidates.push(best_batch(batches, position, switch_time, costs.run))
   }
 
-  trials
+  candidates
 }
 
-fn best_batch(batches: [Batch], build: Size, switch_time: Duration, run_time: Duration) -> Trial {
-  claim result.build == build
+fn best_batch(
+  batches: [Batch],
+  build: Size,
+  switch_time: Duration,
+  run_time: Duration,
+) -> Candidate {
+  claim result.trial.build == build
 
   options = batches.map(batch => batch.trial(build, switch_time, run_time))
   best = options.max_by(trial => trial.bits_per_second()) else panic("there's always a batch")
-  if switch_time > 0s { return best }
+  worth = best.bits_per_second()
+  if switch_time > 0s { return Candidate { trial: best, worth } }
 
   // With no switch to pay for, a single run is nearly always the most efficient, and the developer
   // would have to come back for advice after each one.
-  options.last_where(trial => trial.bits_per_second() > best.bits_per_second() * good_enough_share)
-    else best
+  longest = options.last_where(trial => trial.bits_per_second() > worth * good_enough_share)
+  Candidate { trial: longest else best, worth }
 }

@@ -1,12 +1,12 @@
 import ./model
 import ./samples { SmallHistory, builds_of, tested, untestable, untested }
 
-fn plan(builds: [Build], switch_time: Duration, current: Size? = none) -> List<Trial> {
+fn plan(builds: [Build], switch_time: Duration, current: Size? = none) -> List<Candidate> {
   best_of_each(builds, belief.weigh(builds), Costs { run: 1s, any_switch: switch_time }, current)
 }
 
-fn best(trials: [Trial]) -> Trial {
-  trials.max_by(trial => trial.bits_per_second()) else panic("there's a testable build")
+fn best(candidates: [Candidate]) -> Trial {
+  candidates.max_by(candidate => candidate.worth)?.trial else panic("there's a testable build")
 }
 
 fn ending_in(newest: Build) -> List<Build> { List.filled(15, untested) + [newest] }
@@ -33,7 +33,7 @@ test "a rare bug is tested in batches even when there's no switch to pay for" {
 }
 
 test "an untestable build has no trial" {
-  expect plan([untested, untestable, tested(0, 1), untestable], 1m).map(trial => trial.build)
+  expect plan([untested, untestable, tested(0, 1), untestable], 1m).map(it => it.trial.build)
     == [0, 2]
 }
 
@@ -43,7 +43,8 @@ test "each trial is as good as the model says, and no other batch is better" (
 ) {
   builds = builds_of(history)
   worlds = model.worlds(builds)
-  for trial in plan(builds, Duration.from_seconds(switch_seconds)) {
+  for candidate in plan(builds, Duration.from_seconds(switch_seconds)) {
+    trial = candidate.trial
     expected = model.prospect(builds, worlds, trial.build, trial.runs)
     expect trial.failure_chance.is_near(expected.failure_chance, 1e-3)
     expect trial.bits.is_near(expected.bits, 1e-3)
@@ -51,7 +52,7 @@ test "each trial is as good as the model says, and no other batch is better" (
 
     for runs in [1, 2, 3, 5, 10, 20, 30, 50, 100, 200, 500] {
       other = model.prospect(builds, worlds, trial.build, runs)
-      other_worth = other.bits / (F64(switch_seconds) + other.mean_runs)
+      other_worth = other.efficiency(switch_seconds)
       share = if switch_seconds == 0 { 0.8 } else { 1.0 }
       expect other_worth * share <= trial.bits_per_second() * 1.001 + 1e-9
     }
