@@ -1,4 +1,5 @@
 import ./costs { Route }
+import ./libm { Libm }
 import ./model
 import ./samples { SmallHistory, builds_of, tested, untestable, untested }
 
@@ -117,11 +118,20 @@ fn expect_best_trials(
   }
 }
 
+// A test's calls to the C library go to another process, which is too slow for this much advice.
+type StdMath {}
+
+StdMath is Libm {
+  fn lgamma(self, x: F64) -> F64 { x.ln_gamma() }
+  fn log1p(self, x: F64) -> F64 { x.log1p() }
+  fn exp(self, x: F64) -> F64 { x.exp() }
+}
+
 test "whatever is in place and whatever a switch costs, the trials are the model's best" (
   history: SmallHistory,
   special_build: u8,
   special_seconds: u8,
-) {
+) with Libm = StdMath {} {
   // The untested builds keep most hunts open, even if the history begins with a failure.
   builds = [untested, untested] + builds_of(history)
   odds = belief.weigh(builds)
