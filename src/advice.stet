@@ -82,6 +82,12 @@ fn shortlist(candidates: [Candidate]) -> List<Trial> {
     any candidate in candidates { candidate.trial.build == trial.build }
   }
 
+  // No build is worth more than the one that's recommended.
+  claim any first in candidates {
+    identical(first.trial, result[0])
+      and every other in candidates { not (other.worth > first.worth) }
+  }
+
   ranked = candidates.sorted_by(candidate => -candidate.worth)
   var best: List<Trial> = [ranked[0].trial]
   for candidate in ranked[1..] {

@@ -104,21 +104,25 @@ pub fn best_of_each(
     }
 
     switch_time = costs.switch_time(current, position)
-    candidates.push(best_batch(batches, position, switch_time, costs.run))
+    options = batches.map(batch => batch.trial(position, switch_time, costs.run))
+    candidates.push(best_batch(options, switch_time))
   }
 
   candidates
 }
 
-fn best_batch(
-  batches: [Batch],
-  build: Size,
-  switch_time: Duration,
-  run_time: Duration,
-) -> Candidate {
-  claim result.trial.build == build
+// `options` has a trial for each size of batch on one build, shortest first.
+fn best_batch(options: [Trial], switch_time: Duration) -> Candidate {
+  claim any option in options { identical(option, result.trial) }
 
-  options = batches.map(batch => batch.trial(build, switch_time, run_time))
+  // The build is worth as much as its most efficient batch.
+  claim any option in options { identical(option.bits_per_second(), result.worth) }
+  claim every option in options { not (option.bits_per_second() > result.worth) }
+
+  // The trial falls short of that only if there's no switch to pay for, and by less than a fifth.
+  claim identical(result.trial.bits_per_second(), result.worth)
+    or (switch_time <= 0s and result.trial.bits_per_second() > result.worth * 0.8)
+
   best = options.max_by(trial => trial.bits_per_second()) else panic("there's always a batch")
   worth = best.bits_per_second()
   if switch_time > 0s { return Candidate { trial: best, worth } }
