@@ -75,7 +75,11 @@ Blank lines and lines that start with `#` are skipped. With no file, or `-`, it 
 It exits with 0 after any advice, 1 for a mistake in the file, 2 for a bad option or a file that can't be read, and 3 if its output can't be written.
 
 ## How it weighs the results
-It assumes that builds before the culprit never fail, and that the culprit and all later builds fail at one unknown rate, each run independently. So leave out failures that have another cause. It sums over every rate for each starting point, using the C library's `lgamma`, `log1p` and `exp`, which run in the program's own process. Trials are ranked by the information that they're expected to give about the culprit, divided by their expected time. It looks one batch ahead.
+It assumes that builds before the culprit never fail, and that the culprit and all later builds fail at one unknown rate, each run independently. So leave out failures that have another cause. It sums over every rate for each starting point, using the C library's `lgamma`, `log1p` and `exp`, which run in the program's own process. It looks one batch ahead.
+
+A batch's efficiency is the information that it's expected to give about the culprit, divided by its expected time. A build's worth is the bits per second of its most efficient batch. The rows are ordered by worth, and "Next" names the first.
+
+A build that costs nothing to switch to, because it's in place or its switch is `0s`, is shown with its longest batch that's over four fifths as efficient as its best. That saves you asking again after every run. It's still ranked by its worth, so it may stand above a row whose printed figures look better.
 
 ## What's proved
 - Each build's totals count every result once, and are the same in any order of entry. The advice is worked out from those totals alone.
@@ -83,11 +87,13 @@ It assumes that builds before the culprit never fail, and that the culprit and a
 - A single pass never clears a build. Before a verdict clears the builds that are older than it, the newest of them has passed at least twice, and none of them has failed.
 - Suspects that no available test can separate are never split, in the list of groups or in a verdict. Suspects that a test can separate are never joined.
 - A verdict blames builds only if the newest of them has failed. If it allows that no build has the bug, then none has failed.
+- Given the figures for a build's batches, its worth is that of the most efficient one. The batch that's offered is that efficient if there's a switch to pay for, and at least four fifths as efficient if there isn't.
+- Given the builds' worths, none is worth more than the first row's. A trial that confirms an answer isn't chosen by worth.
 
 These hold whatever numbers the C library returns.
 
 ## What's only tested
 - Reading the file, and turning the advice into words.
-- The odds and the choice of trials, against a slow model that tries 2,000 failure rates one by one.
+- The odds, each batch's figures, which switching time applies, and the later rows, against a slow model that tries 2,000 failure rates one by one. That model also checks the whole choice of trials against every batch on every testable build.
 - That following the advice ends, and finds the culprit about as often as it says. test/hunts.py plays 160 hunts for planted bugs.
 - Long histories. test/large.sh has 100,000 builds and a billion runs, and takes about a second.
