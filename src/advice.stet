@@ -47,11 +47,37 @@ pub fn advise(
     }
   }
 
+  // A verdict never leaves out a later start that's still possible.
+  claim if result is :verdict(group) { group.last == suspects.latest_start(builds) }
+
+  // A verdict has the confidence that was asked for, unless there's no other answer.
+  claim if result is :verdict(group) { is_likely_enough(builds, belief, group, confidence) }
+
+  // An answer that qualifies is named at once, or else confirmed if it lacks results. Two can't
+  // qualify if the chances add up to 1, but that depends on the C library.
+  claim every group in suspects.groups(builds) {
+    if is_likely_enough(builds, belief, group, confidence) and leads(builds, belief, group) {
+      if lacks_results(builds, group, group.first - 1) or lacks_results(builds, group, group.last) {
+        result is :confirm(_)
+      } else {
+        result == :verdict(group)
+      }
+    }
+  }
+
+  // A trial only confirms an answer that's likely enough, and is on a build that lacks results.
+  claim if result is :confirm(trial) {
+    any group in suspects.groups(builds) {
+      belief.chance_of(group) >= confidence and lacks_results(builds, group, trial.build)
+    }
+  }
+
   groups = suspects.groups(builds)
   leader = groups.max_by(group => belief.chance_of(group)) else panic("there's always a group")
 
   // With only one group, no test could change the answer.
-  if groups.size > 1 and belief.chance_of(leader) < confidence {
+  is_settled = groups.size == 1 or belief.chance_of(leader) >= confidence
+  if not is_settled {
     return :explore(shortlist(trials.best_of_each(builds, belief, costs, current)))
   }
 
@@ -59,6 +85,25 @@ pub fn advise(
   candidates = trials.best_of_each(builds, belief, costs, current)
   chosen = candidates.first_where(it => it.trial.build == build) else panic("it's testable")
   :confirm(chosen.trial)
+}
+
+spec fn is_likely_enough(builds: [Build], belief: Belief, group: Group, confidence: F64) -> Bool {
+  belief.chance_of(group) >= confidence
+    or (group.first == 0 and group.last == suspects.latest_start(builds))
+}
+
+// The group is likelier than any other.
+spec fn leads(builds: [Build], belief: Belief, group: Group) -> Bool {
+  every other in suspects.groups(builds) {
+    other == group or belief.chance_of(other) < belief.chance_of(group)
+  }
+}
+
+// The build is just before the group and hasn't passed twice, or ends it and hasn't failed.
+spec fn lacks_results(builds: [Build], group: Group, position: Int) -> Bool {
+  0 <= position < builds.size
+    and ((position == group.first - 1 and builds[position].tally.passes < 2)
+      or (position == group.last and builds[position].tally.failures == 0))
 }
 
 // The odds alone don't name a group, since they can rest on one pass, or just on the group's size.

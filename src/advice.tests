@@ -22,6 +22,25 @@ test "a single pass doesn't clear a build, even if the bug has shown on every ot
   expect advice_for([tested(2, 0), tested(0, 1000)]) == verdict(1, 1)
 }
 
+test "a chance that's exactly the confidence is enough, and one that isn't a number never is" {
+  builds = [tested(2, 0), tested(0, 1)]
+  var odds = belief.weigh(builds)
+  chance = odds.starts[1].chance
+  expect advise(builds, odds, some_costs, none, chance) == verdict(1, 1)
+  expect advise(builds, odds, some_costs, none, chance + 1e-15) is :explore(_)
+
+  for edit start in odds.starts { start.chance = F64.infinity() - F64.infinity() }
+  expect advise(builds, odds, some_costs, none, 0.95) is :explore(_)
+}
+
+test "an answer is confirmed on the build that lacks results, and not on an older one" {
+  expect advice_for([untested, untestable, tested(1, 0), tested(0, 1000)])
+    is :confirm(Trial { build: 2, .. })
+  gap = List.filled(200, untestable)
+  expect advice_for([tested(2, 0)] + gap + [untested, tested(0, 1)])
+    is :confirm(Trial { build: 201, .. })
+}
+
 test "a group isn't named just because it's large" {
   gap = List.filled(200, untestable)
   expect advice_for([untested] + gap + [tested(0, 1)]) is :confirm(Trial { build: 0, .. })
