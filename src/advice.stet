@@ -72,6 +72,26 @@ pub fn advise(
     }
   }
 
+  // Every trial is one that was worked out for these costs, and for the build that's in place.
+  claim before trials.best_of_each(planned, odds, times, in_place) {
+    identical((planned, odds, times, in_place), (builds, belief, costs, current))
+  }
+
+  claim if result is :confirm(trial) {
+    any trials.best_of_each(_, _, _, _) returned offers { is_offered(offers, trial) }
+  }
+
+  // No build is worth more than the first row's, and its trial has that worth if it pays to switch.
+  claim if result is :explore(best) {
+    any trials.best_of_each(_, _, _, _) returned offers {
+      (every trial in best { is_offered(offers, trial) }) and any first in offers {
+        identical(first.trial, best[0])
+          and first.is_efficient(costs.switch_time(current, best[0].build))
+          and every other in offers { not (other.worth > first.worth) }
+      }
+    }
+  }
+
   groups = suspects.groups(builds)
   leader = groups.max_by(group => belief.chance_of(group)) else panic("there's always a group")
 
@@ -106,6 +126,10 @@ spec fn lacks_results(builds: [Build], group: Group, position: Int) -> Bool {
       or (position == group.last and builds[position].tally.failures == 0))
 }
 
+spec fn is_offered(candidates: [Candidate], trial: Trial) -> Bool {
+  any candidate in candidates { identical(candidate.trial, trial) }
+}
+
 // The odds alone don't name a group, since they can rest on one pass, or just on the group's size.
 // Returns a build at the group's edge that needs more results, if there is one.
 fn build_to_confirm(builds: [Build], group: Group) -> Size? {
@@ -123,9 +147,7 @@ fn shortlist(candidates: [Candidate]) -> List<Trial> {
   require candidates.size > 0
 
   claim result.size > 0
-  claim every trial in result {
-    any candidate in candidates { candidate.trial.build == trial.build }
-  }
+  claim every trial in result { is_offered(candidates, trial) }
 
   // No build is worth more than the one that's recommended.
   claim any first in candidates {

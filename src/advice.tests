@@ -177,3 +177,30 @@ test "whatever is in place and whatever a switch costs, the trials are the model
     }
   }
 }
+
+test "a trial that confirms an answer is its build's best batch, and pays only its own switch"
+    with Libm = StdMath {} {
+  // One history lacks a second pass just before the answer, and the other a failure in it.
+  gap = List.filled(6, untestable)
+  (builds, lacking) = each(
+    ([untested, tested(1, 0)] + gap + [tested(9, 2)], 1),
+    ([tested(30, 0)] + gap + [untested, tested(9, 2)], 7),
+  )
+  (current, switch_seconds) = each((none, 100), (some(0), 7), (some(lacking), 0))
+  var costs = Costs { run: 1s, any_switch: 1h }
+  costs.switches[Route { from: none, to: lacking }] = 100s
+  costs.switches[Route { from: 0, to: lacking }] = 7s
+
+  :confirm(trial) = advise(builds, belief.weigh(builds), costs, current, 0.6)
+    else panic("one answer is likely enough")
+  expect trial.build == lacking
+
+  worlds = model.worlds(builds)
+  expected = model.prospect(builds, worlds, lacking, trial.runs)
+  expect (trial.seconds / (F64(switch_seconds) + expected.mean_runs)).is_near(1.0, 1e-3)
+  share = if switch_seconds > 0 { 1.0 } else { 0.8 }
+  for runs in model.batch_sizes() {
+    other = model.prospect(builds, worlds, lacking, runs).efficiency(switch_seconds)
+    expect is_about_at_least(expected.efficiency(switch_seconds), other * share)
+  }
+}

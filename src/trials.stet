@@ -20,6 +20,13 @@ pub fn Trial.bits_per_second(self) -> F64 { @bits / @seconds }
 // efficient batch, since the trial may be a longer one.
 pub data Candidate { trial: Trial, worth: F64 }
 
+// The trial falls short of the build's worth only if there's no switch to pay for, and by less than
+// a fifth.
+pub spec fn Candidate.is_efficient(self, switch_time: Duration) -> Bool {
+  identical(@trial.bits_per_second(), @worth)
+    or (switch_time <= 0s and @trial.bits_per_second() > @worth * 0.8)
+}
+
 const batch_sizes = [
   1, 2, 3, 5, 10, 20, 30, 50, 100, 200, 300, 500, 1000, 2000, 3000, 5000, 10_000, 20_000, 30_000,
   50_000, 100_000, 200_000, 300_000, 500_000, 1_000_000,
@@ -91,6 +98,10 @@ pub fn best_of_each(
     if builds[position].is_testable { result.any(candidate => candidate.trial.build == position) }
   }
 
+  claim every candidate in result {
+    candidate.is_efficient(costs.switch_time(current, candidate.trial.build))
+  }
+
   groups = suspects.groups(builds)
   var batches = batch_sizes.map(runs => Batch { runs })
   var candidates = List<Candidate>(), groups_added = 0
@@ -119,9 +130,7 @@ fn best_batch(options: [Trial], switch_time: Duration) -> Candidate {
   claim any option in options { identical(option.bits_per_second(), result.worth) }
   claim every option in options { not (option.bits_per_second() > result.worth) }
 
-  // The trial falls short of that only if there's no switch to pay for, and by less than a fifth.
-  claim identical(result.trial.bits_per_second(), result.worth)
-    or (switch_time <= 0s and result.trial.bits_per_second() > result.worth * 0.8)
+  claim result.is_efficient(switch_time)
 
   best = options.max_by(trial => trial.bits_per_second()) else panic("there's always a batch")
   worth = best.bits_per_second()

@@ -32,6 +32,9 @@ test "a rare bug is tested in batches even when there's no switch to pay for" {
   expect best(plan(ending_in(tested(5000, 5)), 0s)).runs >= 100
 }
 
+// No history in the model's tests has a bug that's rare enough for the longest batches.
+expect batch_sizes[..] == model.batch_sizes()
+
 test "an untestable build has no trial" {
   expect plan([untested, untestable, tested(0, 1), untestable], 1m).map(it => it.trial.build)
     == [0, 2]
