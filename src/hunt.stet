@@ -28,24 +28,54 @@ type Draft {
   any_switch: SwitchTime? = none,
   switches: Map<Route, SwitchTime> = Map(),
 }
+  // Each name leads to its own build.
+  claim every position, label in @labels { @positions.get(label.name) == position }
+  claim every name, position in @positions {
+    position < @labels.size and @labels[position].name == name
+  }
 
 pub fn parse(text: Str) -> Hunt {
+  // A build is untestable exactly if some `untestable` line names it.
+  claim if succeeds {
+    every position, build in result.builds {
+      build.is_testable
+        == not text.lines().any(line => marks(words_of(line), result.labels[position].name))
+    }
+  }
+
+  lines = text.lines()
   var draft = Draft {}
 
   // The builds are read first, so that any other line can name one that's further down.
-  each_line(text, words => draft.read_build(words))
-  each_line(text, words => draft.read_fact(words))
+  for index, line in lines {
+    invariant draft.untestable.is_empty()
+
+    draft.read_build(words_of(line)) catch e { fail e.at(index) }
+  }
+
+  for index, line in lines {
+    invariant every position, label in draft.labels {
+      draft.untestable.has(position)
+        == lines[..index].any(done => marks(words_of(done), label.name))
+    }
+
+    draft.read_fact(words_of(line)) catch e { fail e.at(index) }
+  }
+
   draft.finish()
 }
 
-// Passes on the words of each line that isn't blank or a comment.
-fn each_line(text: Str, handle: fn([Str]) fails BadLine) {
-  for index, line in text.lines() {
-    if line.is_blank() or line.trim_start().starts_with("#") { continue }
-    handle(line.words().list()) catch e {
-      fail Invalid { line_number: index + 1, message: e.message }
-    }
-  }
+spec fn marks(words: [Str], name: Str) -> Bool {
+  words.size > 0 and words[0] == "untestable" and any at in 1..words.size { words[at] == name }
+}
+
+// A line that's blank or a comment has no words.
+fn words_of(line: Str) -> List<Str> {
+  if line.is_blank() or line.trim_start().starts_with("#") { [] } else { line.words().list() }
+}
+
+fn BadLine.at(self, index: Size) -> Invalid {
+  Invalid { line_number: index + 1, message: @message }
 }
 
 fn Draft.read_build(edit self, words: [Str]) {
@@ -59,8 +89,14 @@ fn Draft.read_build(edit self, words: [Str]) {
 }
 
 fn Draft.read_fact(edit self, words: [Str]) {
+  claim if succeeds {
+    every position, label in @labels {
+      @untestable.has(position) == ((old @untestable).has(position) or marks(words, label.name))
+    }
+  }
+
   match words {
-    ["build", _, ..] => {}
+    [] | ["build", _, ..] => {}
     ["untestable", _, ..] => for name in words[1..] { @untestable.add(@position(name)) }
     ["pass", name] => @record(name, Tally { passes: 1 })
     ["pass", name, count] => @record(name, Tally { passes: parse_count(count) })

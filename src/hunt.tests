@@ -35,6 +35,28 @@ test "every kind of line is read" {
 
 test "Windows line endings are read" { expect parse(sample.replace("\n", "\r\n")) == parse(sample) }
 
+test "every build on an untestable line is marked, however many it names" {
+  hunt = parse("""
+    untestable f b b
+    run 1s
+    switch 1s
+    build a
+    build b
+    build c
+    build d
+    build e
+    build f
+    build g
+    # untestable a
+    untestable c d e g
+    """)
+  expect hunt.builds.map(build => build.is_testable) == [true] + List.filled(6, false)
+}
+
+test "a line of spaces is skipped, whatever kind they are" {
+  expect parse(sample + "\n \t\u{c}\r\n\u{a0}\n") == parse(sample)
+}
+
 // The problem with a file that has two builds and then these lines.
 fn problem_after_builds(lines: Str) -> Text {
   _ = parse("build a\nbuild b\n{lines}") catch e {
