@@ -39,11 +39,11 @@ pub fn add_up(entries: [Entry], build_count: Size) -> List<Tally> {
   tallies
 }
 
-spec fn passes_on(build: Int, entry: Entry) -> Int {
+pub spec fn passes_on(build: Int, entry: Entry) -> Int {
   if entry.build == build { entry.tally.passes } else { 0 }
 }
 
-spec fn failures_on(build: Int, entry: Entry) -> Int {
+pub spec fn failures_on(build: Int, entry: Entry) -> Int {
   if entry.build == build { entry.tally.failures } else { 0 }
 }
 

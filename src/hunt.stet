@@ -1,5 +1,7 @@
 // Reads the file in which a developer keeps the builds, the costs and the results of one hunt.
 // README.md describes its lines. Only the order of the `build` lines matters.
+part hunt_meaning
+
 import time
 import ./costs { Costs, Route, RunTime, SwitchTime }
 import ./history { Build, Entry, Tally }
@@ -35,11 +37,21 @@ type Draft {
   }
 
 pub fn parse(text: Str) -> Hunt {
+  // The builds are those of the `build` lines, in order.
+  claim if succeeds { has_labels(text.lines(), result.labels) }
+
   // A build is untestable exactly if some `untestable` line names it.
   claim if succeeds {
-    every position, build in result.builds {
-      build.is_testable
-        == not text.lines().any(line => marks(words_of(line), result.labels[position].name))
+    every position, label in result.labels {
+      result.builds[position].is_testable == not is_marked(text.lines(), label.name)
+    }
+  }
+
+  // Each `pass` and `fail` line is counted once, for the build that it names.
+  claim if succeeds {
+    every position, label in result.labels {
+      result.builds[position].tally.passes == total(text.lines(), "pass", label.name)
+        and result.builds[position].tally.failures == total(text.lines(), "fail", label.name)
     }
   }
 
@@ -48,25 +60,26 @@ pub fn parse(text: Str) -> Hunt {
 
   // The builds are read first, so that any other line can name one that's further down.
   for index, line in lines {
-    invariant draft.untestable.is_empty()
+    invariant draft.untestable.is_empty() and draft.entries.is_empty()
+    invariant has_labels(lines[..index], draft.labels)
 
     draft.read_build(words_of(line)) catch e { fail e.at(index) }
   }
 
   for index, line in lines {
     invariant every position, label in draft.labels {
-      draft.untestable.has(position)
-        == lines[..index].any(done => marks(words_of(done), label.name))
+      draft.untestable.has(position) == is_marked(lines[..index], label.name)
+    }
+
+    invariant every position, label in draft.labels {
+      draft.passes_on(position) == total(lines[..index], "pass", label.name)
+        and draft.failures_on(position) == total(lines[..index], "fail", label.name)
     }
 
     draft.read_fact(words_of(line)) catch e { fail e.at(index) }
   }
 
   draft.finish()
-}
-
-spec fn marks(words: [Str], name: Str) -> Bool {
-  words.size > 0 and words[0] == "untestable" and any at in 1..words.size { words[at] == name }
 }
 
 // A line that's blank or a comment has no words.
@@ -85,13 +98,28 @@ fn Draft.read_build(edit self, words: [Str]) {
   }
 
   @positions[name] = @labels.size
-  @labels.push(Label { name, description: words[2..].join(" ") })
+  @labels.push(label_of(words))
 }
+
+fn label_of(words: [Str]) -> Label { Label { name: words[1], description: words[2..].join(" ") } }
 
 fn Draft.read_fact(edit self, words: [Str]) {
   claim if succeeds {
     every position, label in @labels {
       @untestable.has(position) == ((old @untestable).has(position) or marks(words, label.name))
+    }
+  }
+
+  claim if succeeds {
+    every position, label in @labels {
+      @passes_on(position) == (old self).passes_on(position) + count_on(words, "pass", label.name)
+    }
+  }
+
+  claim if succeeds {
+    every position, label in @labels {
+      @failures_on(position)
+        == (old self).failures_on(position) + count_on(words, "fail", label.name)
     }
   }
 
