@@ -55,12 +55,20 @@ pub fn parse(text: Str) -> Hunt {
     }
   }
 
+  // The times are those that the lines give, and no others.
+  claim if succeeds {
+    every task: Task, length: Duration {
+      (time_in(result.costs, task) == length) == is_timed(text.lines(), result.labels, task, length)
+    }
+  }
+
   lines = text.lines()
   var draft = Draft {}
 
   // The builds are read first, so that any other line can name one that's further down.
   for index, line in lines {
     invariant draft.untestable.is_empty() and draft.entries.is_empty()
+    invariant draft.run is none and draft.any_switch is none and draft.switches.is_empty()
     invariant has_labels(lines[..index], draft.labels)
 
     draft.read_build(words_of(line)) catch e { fail e.at(index) }
@@ -74,6 +82,10 @@ pub fn parse(text: Str) -> Hunt {
     invariant every position, label in draft.labels {
       draft.passes_on(position) == total(lines[..index], "pass", label.name)
         and draft.failures_on(position) == total(lines[..index], "fail", label.name)
+    }
+
+    invariant every task: Task, length: Duration {
+      (draft.time_of(task) == length) == is_timed(lines[..index], draft.labels, task, length)
     }
 
     draft.read_fact(words_of(line)) catch e { fail e.at(index) }
@@ -120,6 +132,13 @@ fn Draft.read_fact(edit self, words: [Str]) {
     every position, label in @labels {
       @failures_on(position)
         == (old self).failures_on(position) + count_on(words, "fail", label.name)
+    }
+  }
+
+  claim if succeeds {
+    every task: Task, length: Duration {
+      (@time_of(task) == length)
+        == ((old self).time_of(task) == length or gives_time(words, @labels, task, length))
     }
   }
 

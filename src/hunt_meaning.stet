@@ -34,3 +34,100 @@ spec fn Draft.passes_on(self, build: Int) -> Int {
 spec fn Draft.failures_on(self, build: Int) -> Int {
   @entries.sum(entry => history.failures_on(build, entry))
 }
+
+// Something that a line can give a time for.
+type Task = run | any_switch | switch(Route)
+
+spec fn is_timed(lines: [Str], labels: [Label], task: Task, length: Duration) -> Bool {
+  lines.any(line => gives_time(words_of(line), labels, task, length))
+}
+
+spec fn gives_time(words: [Str], labels: [Label], task: Task, length: Duration) -> Bool {
+  is_about(words, labels, task) and time.parse_duration(words[words.size - 1]) == length
+}
+
+spec fn is_about(words: [Str], labels: [Label], task: Task) -> Bool {
+  match task {
+    :run => words is ["run", _]
+    :any_switch => words is ["switch", _]
+    :switch(route) => if route.from is some(origin) {
+      words is ["switch", from, to, _]
+        and is_named(labels, origin, from)
+        and is_named(labels, route.to, to)
+    } else {
+      words is ["switch", to, _] and is_named(labels, route.to, to)
+    }
+  }
+}
+
+spec fn is_named(labels: [Label], build: Size, name: Str) -> Bool {
+  build < labels.size and labels[build].name == name
+}
+
+spec fn time_in(costs: Costs, task: Task) -> Duration? {
+  match task {
+    :run => costs.run
+    :any_switch => costs.any_switch
+    :switch(route) => costs.switches.get(route)
+  }
+}
+
+spec fn Draft.time_of(self, task: Task) -> Duration? {
+  match task {
+    :run => @run
+    :any_switch => @any_switch
+    :switch(route) => @switches.get(route)
+  }
+}
+
+// Only the order of the `build` lines matters. The advice is worked out from the Hunt alone.
+pub proof fn order_of_lines_is_ignored(a: Str, b: Str) {
+  require is_permutation(a.lines(), b.lines())
+  require build_lines(a.lines()) == build_lines(b.lines())
+
+  claim if parse(a) returns first and parse(b) returns second { first == second }
+
+  if parse(a) returns first and parse(b) returns second {
+    prove first.labels == second.labels
+    prove every position in 0..first.labels.size {
+      first.builds[position] == second.builds[position]
+    } by {
+      same_facts(a.lines(), b.lines(), first.labels[position].name)
+    }
+
+    prove first.builds == second.builds
+    prove every task: Task { time_in(first.costs, task) == time_in(second.costs, task) } by {
+      if time_in(first.costs, task) is some(length) {
+        same_times(a.lines(), b.lines(), first.labels, task, length)
+      }
+
+      if time_in(second.costs, task) is some(length) {
+        same_times(a.lines(), b.lines(), first.labels, task, length)
+      }
+    }
+
+    prove time_in(first.costs, :run) == time_in(second.costs, :run)
+    prove time_in(first.costs, :any_switch) == time_in(second.costs, :any_switch)
+    prove every route: Route {
+      first.costs.switches.get(route) == second.costs.switches.get(route)
+    } by {
+      prove time_in(first.costs, :switch(route)) == time_in(second.costs, :switch(route))
+    }
+
+    prove first.costs.switches == second.costs.switches
+  }
+}
+
+proof fn same_facts(a: [Str], b: [Str], name: Str) {
+  require is_permutation(a, b)
+
+  claim is_marked(a, name) == is_marked(b, name)
+  claim total(a, "pass", name) == total(b, "pass", name)
+  claim total(a, "fail", name) == total(b, "fail", name)
+}
+
+proof fn same_times(a: [Str], b: [Str], labels: [Label], task: Task, length: Duration) {
+  require is_permutation(a, b)
+
+  claim is_timed(a, labels, task, length) == is_timed(b, labels, task, length)
+}
