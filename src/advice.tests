@@ -1,7 +1,7 @@
 import ./costs { Route }
 import ./libm { Libm }
 import ./model
-import ./samples { SmallHistory, builds_of, tested, untestable, untested }
+import ./samples { SmallHistory, StdMath, builds_of, tested, untestable, untested }
 
 const some_costs = Costs { run: 1s, any_switch: 10s }
 
@@ -135,15 +135,6 @@ fn expect_best_trials(
   if rows.size < 3 {
     for _, worth in worths { expect is_about_at_least(half, worth) }
   }
-}
-
-// A test's calls to the C library go to another process, which is too slow for this much advice.
-type StdMath {}
-
-StdMath is Libm {
-  fn lgamma(self, x: F64) -> F64 { x.ln_gamma() }
-  fn log1p(self, x: F64) -> F64 { x.log1p() }
-  fn exp(self, x: F64) -> F64 { x.exp() }
 }
 
 test "whatever is in place and whatever a switch costs, the trials are the model's best" (

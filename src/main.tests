@@ -1,6 +1,9 @@
 // These tests run the real main on a simulated machine.
 import random
 import server/scenarios { CommandResult, run_command, start_command }
+import ./libm { Libm }
+import ./random_hunts
+import ./samples { StdMath }
 
 const builds = """
   run 30s
@@ -320,6 +323,19 @@ test "the same results give the same advice in any order, however they're split 
   rng.shuffle(edit one_by_one)
   with_tool(() => {
     expect advice_after(one_by_one.join("\n")) == advice_after(entered)
+  })
+}
+
+test "the advice is the same wherever the other lines stand among the builds" (seed: u64)
+    with scenarios, Libm = StdMath {} {
+  var rng = random.new(seed)
+  small = random_hunts.draw(edit rng)
+  one = small.file(edit rng)
+  another = small.file(edit rng)
+  with_tool(() => {
+    outcome = run_command(small.options(), input: one)
+    expect outcome.exit_code == 0
+    expect run_command(small.options(), input: another) == outcome
   })
 }
 

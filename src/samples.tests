@@ -1,5 +1,6 @@
 // Short ways to write a history in a test.
 import ./history { Build, Tally }
+import ./libm { Libm }
 
 pub const untested = Build {}
 pub const untestable = Build { is_testable: false }
@@ -24,4 +25,13 @@ pub fn builds_of(history: SmallHistory) -> List<Build> {
   history.map(small => {
     Build { ..tested(small.passes, small.outcome.failures), is_testable: small.is_testable }
   })
+}
+
+// A test's calls to the C library go to another process, which is too slow for a lot of advice.
+pub data StdMath {}
+
+pub StdMath is Libm {
+  fn lgamma(self, x: F64) -> F64 { x.ln_gamma() }
+  fn log1p(self, x: F64) -> F64 { x.log1p() }
+  fn exp(self, x: F64) -> F64 { x.exp() }
 }
