@@ -98,45 +98,6 @@ test "a tie goes to the older build, and a build that's worth just half isn't sh
   expect shown([0.0, 0.0]) == [0]
 }
 
-// The model's figures are right to about a part in a thousand.
-fn is_about_at_least(value: F64, least: F64) -> Bool { value * 1.001 + 1e-9 >= least }
-
-// `prospects` has the model's figures for every batch on each build, by its number of runs.
-fn expect_best_trials(
-  builds: [Build],
-  prospects: [Map<Int, model.Prospect>],
-  switch_seconds: [Int],
-  rows: [Trial],
-) {
-  var worths = Map<Size, F64>()
-  for position, build in builds {
-    if not build.is_testable { continue }
-    efficiencies = prospects[position].map((_, batch) => batch.efficiency(switch_seconds[position]))
-    worths[position] = efficiencies.max() else panic("there's always a batch")
-  }
-
-  // No batch on any build beats a trial that pays for a switch. One that doesn't pay has at least
-  // four fifths of the best pace.
-  next = rows[0]
-  pace = prospects[next.build][next.runs].efficiency(switch_seconds[next.build])
-  share = if switch_seconds[next.build] > 0 { 1.0 } else { 0.8 }
-  for _, worth in worths { expect is_about_at_least(pace, worth * share) }
-
-  // Each row has the best build of those that are left, and is worth over half of the first.
-  half = worths[next.build] / 2.0
-  for row in rows {
-    worth = worths.swap_remove(row.build) else panic("a row's build is testable, and shown once")
-    expect is_about_at_least(worth, half)
-    for _, other in worths { expect is_about_at_least(worth, other) }
-  }
-
-  // No such build is left out while there's room for it.
-  expect rows.size <= 3
-  if rows.size < 3 {
-    for _, worth in worths { expect is_about_at_least(half, worth) }
-  }
-}
-
 test "whatever is in place and whatever a switch costs, the trials are the model's best" (
   history: SmallHistory,
   special_build: u8,
@@ -145,10 +106,7 @@ test "whatever is in place and whatever a switch costs, the trials are the model
   // The untested builds keep most hunts open, even if the history begins with a failure.
   builds = [untested, untested] + builds_of(history)
   odds = belief.weigh(builds)
-  worlds = model.worlds(builds)
-  prospects = List.filled_by(builds.size, build => {
-    Map.of(model.batch_sizes(), runs => (runs, model.prospect(builds, worlds, build, runs)))
-  })
+  prospects = model.every_prospect(builds, model.worlds(builds))
 
   // One build has a switching time of its own. The position past the newest build stands for none.
   special = Int(special_build) % builds.size
@@ -163,7 +121,7 @@ test "whatever is in place and whatever a switch costs, the trials are the model
           if build == in_place { 0 } else if build == special { own_seconds } else { usual_seconds }
         })
 
-        expect_best_trials(builds, prospects, switch_seconds, rows)
+        model.expect_best_trials(builds, prospects, switch_seconds, rows)
       }
     }
   }
@@ -192,6 +150,6 @@ test "a trial that confirms an answer is its build's best batch, and pays only i
   share = if switch_seconds > 0 { 1.0 } else { 0.8 }
   for runs in model.batch_sizes() {
     other = model.prospect(builds, worlds, lacking, runs).efficiency(switch_seconds)
-    expect is_about_at_least(expected.efficiency(switch_seconds), other * share)
+    expect model.is_about_at_least(expected.efficiency(switch_seconds), other * share)
   }
 }

@@ -2,6 +2,7 @@
 import random
 import server/scenarios { CommandResult, run_command, start_command }
 import ./libm { Libm }
+import ./printed { Answer }
 import ./random_hunts
 import ./samples { StdMath }
 
@@ -336,6 +337,29 @@ test "the advice is the same wherever the other lines stand among the builds" (s
     outcome = run_command(small.options(), input: one)
     expect outcome.exit_code == 0
     expect run_command(small.options(), input: another) == outcome
+  })
+}
+
+// Runs the command on a random hunt, and returns the kind of answer that it gave.
+fn try_random_hunt(seed: u64) -> Answer {
+  var rng = random.new(seed)
+  small = random_hunts.draw(edit rng)
+  outcome = run_command(small.options(), input: small.file(edit rng))
+  expect outcome.exit_code == 0 and outcome.stderr == ""
+  printed.expect_as_modeled(small, outcome.stdout)
+}
+
+test "every name and figure that's printed is the model's" (seed: u64)
+    with scenarios, Libm = StdMath {} {
+  with_tool(() => { _ = try_random_hunt(seed) })
+}
+
+test "that holds for a fixed set of hunts, with many of each kind of answer"
+    with scenarios, Libm = StdMath {} {
+  set_time_limit(120s)
+  with_tool(() => {
+    answers = List.filled_by(300, seed => try_random_hunt(u64(seed)))
+    for kind in Answer.all { expect answers.count(answer => answer == kind) >= 30 }
   })
 }
 

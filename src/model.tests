@@ -1,6 +1,7 @@
 // A slow model of the odds. It tries thousands of failure rates one by one, and uses neither the C
 // library nor any formula of the program's.
 import ./history { Build }
+import ./trials { Trial }
 
 // One way that things could be, and its chance.
 pub data World { start: Int, rate: F64, chance: F64 }
@@ -66,4 +67,50 @@ pub fn batch_sizes() -> List<Int> {
 // Bits per second, if a run takes a second.
 pub fn Prospect.efficiency(self, switch_seconds: Int) -> F64 {
   @bits / (F64(switch_seconds) + @mean_runs)
+}
+
+// The figures for every batch on each build, by its number of runs.
+pub fn every_prospect(builds: [Build], possible: [World]) -> List<Map<Int, Prospect>> {
+  List.filled_by(builds.size, build => {
+    Map.of(batch_sizes(), runs => (runs, prospect(builds, possible, build, runs)))
+  })
+}
+
+// The model's figures are right to about a part in a thousand.
+pub fn is_about_at_least(value: F64, least: F64) -> Bool { value * 1.001 + 1e-9 >= least }
+
+// Checks the choice of rows against `every_prospect`.
+pub fn expect_best_trials(
+  builds: [Build],
+  prospects: [Map<Int, Prospect>],
+  switch_seconds: [Int],
+  rows: [Trial],
+) {
+  var worths = Map<Size, F64>()
+  for position, build in builds {
+    if not build.is_testable { continue }
+    efficiencies = prospects[position].map((_, batch) => batch.efficiency(switch_seconds[position]))
+    worths[position] = efficiencies.max() else panic("there's always a batch")
+  }
+
+  // No batch on any build beats a trial that pays for a switch. One that doesn't pay has at least
+  // four fifths of the best pace.
+  next = rows[0]
+  pace = prospects[next.build][next.runs].efficiency(switch_seconds[next.build])
+  share = if switch_seconds[next.build] > 0 { 1.0 } else { 0.8 }
+  for _, worth in worths { expect is_about_at_least(pace, worth * share) }
+
+  // Each row has the best build of those that are left, and is worth over half of the first.
+  half = worths[next.build] / 2.0
+  for row in rows {
+    worth = worths.swap_remove(row.build) else panic("a row's build is testable, and shown once")
+    expect is_about_at_least(worth, half)
+    for _, other in worths { expect is_about_at_least(worth, other) }
+  }
+
+  // No such build is left out while there's room for it.
+  expect rows.size <= 3
+  if rows.size < 3 {
+    for _, worth in worths { expect is_about_at_least(half, worth) }
+  }
 }

@@ -1,0 +1,211 @@
+// Reads back what the command prints for a random hunt, and compares every name and figure in it
+// with the slow model's. Nothing here calls the code that works out or words the advice.
+import ./history { Build }
+import ./model { World }
+import ./random_hunts { SmallHunt, names }
+import ./trials { Trial }
+
+pub type Answer = verdict | confirm | explore
+
+// Starts that no test can tell apart, and their chance.
+data Suspects { starts: List<Int>, chance: F64 }
+
+// The model's odds may be off by this much.
+const model_error = 2e-4
+
+pub fn expect_as_modeled(hunt: SmallHunt, output: Str) -> Answer {
+  worlds = model.worlds(hunt.builds)
+  groups = groups_of(hunt.builds, worlds)
+  leader = groups.max_by(group => group.chance) else panic("some start is possible")
+  lacking = build_without_results(hunt.builds, leader)
+  sections = output.split_text("\n\n").map(section => section.lines())
+  expect_rate(hunt.builds, worlds, sections[sections.size - 1])
+
+  if output.starts_with("Likely") {
+    expect sections.size == 2
+    expect leader.chance > hunt.confidence / 100.0 - model_error
+    expect groups.size == 1 or lacking is none
+    expect_verdict(hunt, worlds, leader, groups.size == 1, sections[0])
+    return :verdict
+  }
+
+  expect sections.size == 4 and groups.size > 1
+  expect_suspects(hunt, groups, sections[2])
+  rows = read_trials(hunt, worlds, sections[1])
+  expect sections[0][0] == next_line(rows[0])
+
+  prospects = model.every_prospect(hunt.builds, worlds)
+  switches = List.filled_by(hunt.builds.size, build => switch_to(hunt, build))
+  if sections[0].size == 1 {
+    expect leader.chance < hunt.confidence / 100.0 + model_error
+    model.expect_best_trials(hunt.builds, prospects, switches, rows)
+    return :explore
+  }
+
+  // The build that lacks results is the only one on offer.
+  expect sections[0][1].starts_with("One answer is likely enough")
+  expect leader.chance > hunt.confidence / 100.0 - model_error
+  offered = List.filled_by(hunt.builds.size, build => Build { is_testable: build == lacking })
+  model.expect_best_trials(offered, prospects, switches, rows)
+  :confirm
+}
+
+fn groups_of(builds: [Build], worlds: [World]) -> List<Suspects> {
+  starts = List.filled_by(worlds[worlds.size - 1].start + 1, start => Int(start))
+  starts
+    .chunks_by(start => builds[..start].count(build => build.is_testable))
+    .map(alike => Suspects { starts: alike, chance: chance_of(worlds, alike) })
+}
+
+fn chance_of(worlds: [World], starts: [Int]) -> F64 {
+  worlds.sum(world => if starts.has(world.start) { world.chance } else { 0.0 })
+}
+
+// A group needs a failure of its own, and then two passes just before it.
+fn build_without_results(builds: [Build], group: Suspects) -> Int? {
+  newest = group.starts[group.starts.size - 1]
+  if builds.get(newest)?.tally.failures == 0 { return newest }
+  before = group.starts[0] - 1
+  if builds.get(before) is some(build) and build.tally.passes < 2 { before } else { none }
+}
+
+// In runs, as the model counts it.
+fn switch_to(hunt: SmallHunt, build: Int) -> Int {
+  if hunt.current == build { return 0 }
+  if hunt.current is some(from) and hunt.switches_between.get((from, build)) is some(runs) {
+    return runs
+  }
+
+  hunt.switches_to.get(build) else hunt.any_switch
+}
+
+fn expect_verdict(hunt: SmallHunt, worlds: [World], group: Suspects, is_sure: Bool, lines: [Str]) {
+  (_, some(rest)) = lines[0].cut('(') else panic("a verdict has a chance")
+  (chance, _) = rest.cut(')')
+  if is_sure { expect chance == "100%" } else { expect_chance(chance, group.chance) }
+
+  if group.starts == [hunt.builds.size] {
+    expect lines == ["Likely no build has the bug ({chance})."]
+  } else if group.starts is [start] {
+    expect lines == ["Likely culprit ({chance}): {described(hunt, start)}"]
+  } else {
+    expect lines[0] == "Likely one of these ({chance}), which no available test can separate:"
+    expect lines.size == 1 + group.starts.size
+    for at, start in group.starts {
+      [share, words] = cells(lines[at + 1]) else panic("a suspect's row has two cells")
+      expect words == described(hunt, start)
+      expect_chance(share, chance_of(worlds, [start]))
+    }
+  }
+}
+
+fn expect_suspects(hunt: SmallHunt, groups: [Suspects], lines: [Str]) {
+  expect lines[0] == "Suspects:"
+  expect lines.size == 1 + min(groups.size, 6)
+  var left = copy groups
+  for line in lines[1..].first_items(5) {
+    [chance, words] = cells(line) else panic("a suspect's row has two cells")
+    at = left.find_where(group => summary(hunt, group) == words) else panic("not a group: {words}")
+    shown = left.remove(at)
+    expect_chance(chance, shown.chance)
+    expect left.all(other => other.chance < shown.chance + model_error)
+  }
+
+  if left.is_empty() { return }
+  [rest, others] = cells(lines[6]) else panic("the last row has two cells")
+  count = left.sum(group => group.starts.size)
+  expect others == if count == 1 { "(1 other)" } else { "({count} others)" }
+  expect_chance(rest, left.sum(group => group.chance))
+}
+
+// Returns the table's rows, once their figures are checked.
+fn read_trials(hunt: SmallHunt, worlds: [World], lines: [Str]) -> List<Trial> {
+  expect lines[0] == "Best trials for the time:"
+  expect cells(lines[1]) == ["build", "runs", "time", "may fail", "bits gained"]
+  var rows = List<Trial>()
+  for line in lines[2..] {
+    [name, count, time, chance, bits] = cells(line) else panic("a trial's row has five cells")
+    build = names.find_where(it => it == name) else panic("not a build: {name}")
+    runs = count.to_int() else panic("not a count: {count}")
+    expect hunt.builds[build].is_testable
+
+    expected = model.prospect(hunt.builds, worlds, build, runs)
+    seconds = (F64(switch_to(hunt, build)) + expected.mean_runs) * F64(hunt.run_seconds)
+    unit = if time.ends_with("h") { 3600.0 } else if time.ends_with("m") { 60.0 } else { 1.0 }
+    expect number(time[..time.size - 1]).is_near(seconds / unit, 0.05 + seconds / unit * 1e-3)
+    expect_chance(chance, expected.failure_chance)
+    expect number(bits).is_near(expected.bits, 0.0005 + model_error)
+    rows.push(Trial {
+      build,
+      runs,
+      failure_chance: expected.failure_chance,
+      bits: expected.bits,
+      seconds,
+    })
+  }
+
+  rows
+}
+
+fn next_line(trial: Trial) -> Text {
+  if trial.runs == 1 { return "Next: test {names[trial.build]} once." }
+  "Next: test {names[trial.build]} up to {trial.runs} times, and stop if it fails."
+}
+
+fn expect_rate(builds: [Build], worlds: [World], lines: [Str]) {
+  [line] = lines else panic("the rate takes one line")
+  if builds.all(build => build.tally.failures == 0) {
+    expect line == "No failure has been recorded, so the bug may just be rare."
+    return
+  }
+
+  rate = worlds.sum(world => world.chance * world.rate)
+  words = line.strip_prefix("A broken build fails about ") else panic("not a rate: {line}")
+  if words.strip_suffix("% of its runs.") is some(share) {
+    expect rate > 0.5 - model_error
+    expect number(share).is_near(rate * 100.0, 0.5 + model_error * 100.0)
+  } else {
+    runs = words.strip_prefix("1 run in ")?.strip_suffix(".") else panic("not a rate: {line}")
+    expect rate < 0.5 + model_error
+    expect number(runs).is_near(1.0 / rate, 0.5 + 1e-3 / rate)
+  }
+}
+
+fn expect_chance(printed: Str, chance: F64) {
+  match printed {
+    "<0.1%" => expect chance < 0.001 + model_error
+    ">99.9%" => expect chance > 0.999 - model_error
+    else => {
+      percent = number(printed.strip_suffix("%") else panic("not a chance: {printed}"))
+      expect 0.1 <= percent <= 99.9
+      expect (percent / 100.0).is_near(chance, 0.0005 + model_error)
+    }
+  }
+}
+
+fn summary(hunt: SmallHunt, group: Suspects) -> Text {
+  oldest = group.starts[0]
+  newest = group.starts[group.starts.size - 1]
+  if oldest == newest { return described(hunt, oldest) }
+  if newest == hunt.builds.size {
+    return "{named(oldest)} or later, or no build at all: no available test can separate these"
+  }
+
+  "{named(oldest)} to {named(newest)}: {group.starts.size} suspects"
+    + " that no available test can separate"
+}
+
+fn described(hunt: SmallHunt, start: Int) -> Text {
+  if start == hunt.builds.size { return "(no build has the bug)" }
+  named(start) + random_hunts.description(start)
+}
+
+fn named(build: Int) -> Text {
+  if build == 0 { "{names[0]} (or earlier)" } else { names[build] }
+}
+
+fn cells(line: Str) -> List<Str> {
+  line.split_text("  ").map(cell => cell.trim()).filter(cell => not cell.is_empty())
+}
+
+fn number(text: Str) -> F64 { text.to_float() else panic("not a number: {text}") }
