@@ -23,5 +23,6 @@ None.
 - A tie in worth goes to the older build. At most three rows are shown, and a later one only if its worth is over half of the first's.
 - At most five groups of suspects are listed, and the rest are added up.
 - A chance is never rounded to 0% or 100%. A verdict says 100% only if failures and untestable builds leave no other answer.
+- The failure rate is an estimate, and is rounded to a whole number: "about 1 run in N" below a half, and "about N% of its runs" from there up, which may be 100%.
 - A build's name is one word, and case matters. Giving a name or a time twice is a mistake.
 - The confidence has to be above 50 and at most 99.9999.

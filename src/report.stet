@@ -10,6 +10,15 @@ import ./trials { Trial }
 const max_groups_shown = 5
 
 pub fn render(hunt: Hunt, belief: Belief, advice: Advice) -> Text {
+  // The first line names the build and the runs of the trial that was chosen, or the culprit.
+  claim if advice is :confirm(trial) { asks_for(result, hunt, trial) }
+  claim if advice is :explore(best) { asks_for(result, hunt, best[0]) }
+  claim if advice is :verdict(group) and group.first == group.last < hunt.builds.size {
+    result.starts_with(
+      "Likely culprit ({verdict_chance(hunt, belief, group)}): {build_name(hunt, group.first)}"
+    )
+  }
+
   body = match advice {
     :verdict(group) => verdict(hunt, belief, group)
     :confirm(trial) => next_trial(hunt, trial)
@@ -22,9 +31,22 @@ pub fn render(hunt: Hunt, belief: Belief, advice: Advice) -> Text {
   "{body}\n{rate_line(hunt, belief)}"
 }
 
-fn verdict(hunt: Hunt, belief: Belief, group: Group) -> Text {
+spec fn asks_for(text: Str, hunt: Hunt, trial: Trial) -> Bool {
+  name = printf.replace_control_chars(hunt.labels[trial.build].name)
+  if trial.runs == 1 {
+    text.starts_with("Next: test {name} once.")
+  } else {
+    text.starts_with("Next: test {name} up to {trial.runs} times")
+  }
+}
+
+fn verdict_chance(hunt: Hunt, belief: Belief, group: Group) -> Text {
   is_only_group = group.first == 0 and group.last == suspects.latest_start(hunt.builds)
-  chance = if is_only_group { "100%" } else { percent(belief.chance_of(group)) }
+  if is_only_group { "100%" } else { percent(belief.chance_of(group)) }
+}
+
+fn verdict(hunt: Hunt, belief: Belief, group: Group) -> Text {
+  chance = verdict_chance(hunt, belief, group)
   if group.first == hunt.builds.size { return "Likely no build has the bug ({chance}).\n" }
   if group.first == group.last {
     return "Likely culprit ({chance}): {describe_start(hunt, group.first)}\n"

@@ -1,14 +1,69 @@
+import ./hunt
+
+fn hunt_with(lines: Str) -> Hunt { hunt.parse("run 1s\nswitch 1s\nbuild a\nbuild b\n{lines}") }
+
+fn verdict_on(lines: Str, first: Size, last: Size) -> Text {
+  input = hunt_with(lines)
+  render(input, belief.weigh(input.builds), :verdict(Group { first, last })).lines()[0]
+}
+
+// The second case never comes from `advise`, whose verdicts leave out no later start.
+test verdict_on {
+  "fail a", 0, 0                 => "Likely culprit (100%): a (or earlier)"
+  "fail b", 0, 0                 => "Likely culprit (50.0%): a (or earlier)"
+  "pass a 999\nfail b 999", 1, 1 => "Likely culprit (>99.9%): b"
+  "pass b 1000000000", 2, 2      => "Likely no build has the bug (>99.9%)."
+  "untestable a\nfail b", 0, 1   => "Likely one of these (100%), which no available test can separate:"
+}
+
+fn rate_after(failures: Size, passes: Size) -> Text {
+  input = hunt_with("fail a {failures}\npass a {passes}")
+  rate_line(input, belief.weigh(input.builds))
+}
+
+// The wording changes at a half.
+test rate_after {
+  499, 499 => "A broken build fails about 1 run in 2.\n"
+  500, 499 => "A broken build fails about 50% of its runs.\n"
+  1, 0     => "A broken build fails about 60% of its runs.\n"
+  1, 2999  => "A broken build fails about 1 run in 2001.\n"
+  1000, 0  => "A broken build fails about 100% of its runs.\n"
+}
+
+test "the suspects that aren't listed are counted one by one, even inside a group" {
+  input = hunt_with("""
+    build c
+    build d
+    build e
+    build f
+    build g
+    build h
+    build i
+    untestable a b
+    pass d 100
+    fail i
+    """)
+  expect suspect_table(input, belief.weigh(input.builds)).ends_with("  (4 others)\n")
+}
+
 test percent {
-  0.0   => "<0.1%"
-  0.001 => "0.1%"
-  0.256 => "25.6%"
-  0.999 => "99.9%"
-  1.0   => ">99.9%"
+  0.0    => "<0.1%"
+  0.0009 => "<0.1%"
+  0.001  => "0.1%"
+  0.256  => "25.6%"
+  0.999  => "99.9%"
+  0.9991 => ">99.9%"
+  1.0    => ">99.9%"
 }
 
 test rough_time {
   0.001  => "<0.1s"
+  0.1    => "0.1s"
   30.0   => "30.0s"
+  59.0   => "59.0s"
+  60.0   => "1.0m"
   450.0  => "7.5m"
+  3540.0 => "59.0m"
+  3600.0 => "1.0h"
   9000.0 => "2.5h"
 }
