@@ -52,6 +52,36 @@ fn find_current(input: Hunt, current: Text?) -> Size? {
 }
 
 fn run(options: Options) {
+  // The advice is worked out from the file and the options, and from nothing else.
+  claim before advice.advise(builds, chances, costs, in_place, confidence) {
+    last hunt.parse returned parsed
+      and identical(builds, parsed.builds)
+      and identical(costs, parsed.costs)
+      and last belief.weigh(weighed) returned weights
+      and identical(weighed, builds)
+      and identical(weights, chances)
+      and identical(confidence, options.confidence / 100.0)
+      and if options.current is some(name) {
+        in_place is some(build) and parsed.labels[build].name == name
+      } else {
+        in_place is none
+      }
+  }
+
+  // What's printed is that advice, with that file's names.
+  claim before report.render(shown, chances, given) {
+    last hunt.parse returned parsed
+      and identical(parsed, shown)
+      and last belief.weigh returned weights
+      and identical(weights, chances)
+      and last advice.advise returned chosen
+      and identical(chosen, given)
+  }
+
+  claim if succeeds {
+    last report.render returned words and io.printed() == words.bytes
+  }
+
   input = read_hunt(options.file)
   current = find_current(input, options.current)
   odds = belief.weigh(input.builds)

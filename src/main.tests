@@ -392,6 +392,22 @@ test "mistakes are reported with their exit codes" with scenarios {
   })
 }
 
+test "the confidence is 95 unless it's given, and has to be within its limits" with scenarios {
+  with_tool(() => {
+    // These leave r102 with chances of 94.7% and 95.5%.
+    expect advice_after("fail r102\npass r101 7").starts_with("Next:")
+    expect advice_after("fail r102\npass r101 8").starts_with("Likely culprit")
+
+    for allowed in ["50.001", "99.9999"] {
+      _ = advice_after(first_results, "--confidence {allowed}")
+    }
+
+    for refused in ["50", "99.99991", "nan"] {
+      expect run_command("hunt.txt --confidence {refused}").exit_code == 2
+    }
+  })
+}
+
 test "a reader that goes away ends the tool with 141" with scenarios {
   with_tool(() => {
     process = start_command("hunt.txt")
