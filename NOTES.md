@@ -17,7 +17,7 @@ None.
 - Before any result, a broken build is expected to fail one run in three, with one chance in ten that its rate is below 1%.
 - If the oldest build is the culprit, it's shown with "(or earlier)".
 - Results on an untestable build still count, since it may have been testable once.
-- If an answer is likely enough but lacks a second pass just before it, or a failure of its own, the advice is to test that build, whatever the switch costs.
+- If an answer is likely enough but lacks a second pass just before it, or a failure of its own, the advice is to test that build, whatever the switch costs. If it lacks both, the failure comes first.
 - If no test could change the answer, it's given at once, even with no results.
 - A batch has 1, 2, 3 or 5 times a power of ten runs, up to a million.
 - A tie in worth goes to the older build. At most three rows are shown, and a later one only if its worth is over half of the first's.

@@ -41,6 +41,11 @@ test "an answer is confirmed on the build that lacks results, and not on an olde
     is :confirm(Trial { build: 201, .. })
 }
 
+test "an answer that lacks both its failure and its passes is asked for the failure first" {
+  expect advice_for([untested] + List.filled(200, untestable) + [untested, tested(0, 1)])
+    is :confirm(Trial { build: 201, .. })
+}
+
 test "a group isn't named just because it's large" {
   gap = List.filled(200, untestable)
   expect advice_for([untested] + gap + [tested(0, 1)]) is :confirm(Trial { build: 0, .. })

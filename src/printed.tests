@@ -130,7 +130,7 @@ fn read_trials(hunt: SmallHunt, worlds: [World], lines: [Str]) -> List<Trial> {
     expect hunt.builds[build].is_testable
 
     expected = model.prospect(hunt.builds, worlds, build, runs)
-    seconds = (F64(switch_to(hunt, build)) + expected.mean_runs) * F64(hunt.run_seconds)
+    seconds = (F64(switch_to(hunt, build)) + expected.mean_runs) * F64(hunt.run_ms) / 1000.0
     unit = if time.ends_with("h") { 3600.0 } else if time.ends_with("m") { 60.0 } else { 1.0 }
     expect number(time[..time.size - 1]).is_near(seconds / unit, 0.05 + seconds / unit * 1e-3)
     expect_chance(chance, expected.failure_chance)

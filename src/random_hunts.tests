@@ -10,7 +10,7 @@ pub const names: List<Text> = [
 // The switching times are counted in runs, as the model's are.
 pub data SmallHunt {
   builds: List<Build>,
-  run_seconds: Int,
+  run_ms: Int,
   any_switch: Int,
   switches_to: Map<Int, Int>,
   switches_between: Map<(Int, Int), Int>,
@@ -47,7 +47,7 @@ pub fn draw(edit rng: Rng) -> SmallHunt {
 
   SmallHunt {
     builds,
-    run_seconds: pick(edit rng, [1, 30]),
+    run_ms: pick(edit rng, [250, 30_000]),
     any_switch: pick(edit rng, times),
     switches_to,
     switches_between,
@@ -86,10 +86,10 @@ pub fn SmallHunt.file(self, edit rng: Rng) -> Text {
 }
 
 fn SmallHunt.time_lines(self) -> List<Text> {
-  var lines: List<Text> = ["run {@run_seconds}s", "switch {@any_switch * @run_seconds}s"]
-  for to, runs in @switches_to { lines.push("switch {names[to]} {runs * @run_seconds}s") }
+  var lines: List<Text> = ["run {@run_ms}ms", "switch {@any_switch * @run_ms}ms"]
+  for to, runs in @switches_to { lines.push("switch {names[to]} {runs * @run_ms}ms") }
   for (from, to), runs in @switches_between {
-    lines.push("switch {names[from]} {names[to]} {runs * @run_seconds}s")
+    lines.push("switch {names[from]} {names[to]} {runs * @run_ms}ms")
   }
 
   lines
