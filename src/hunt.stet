@@ -67,8 +67,6 @@ pub fn parse(text: Str) -> Hunt {
 
   // The builds are read first, so that any other line can name one that's further down.
   for index, line in lines {
-    invariant draft.untestable.is_empty() and draft.entries.is_empty()
-    invariant draft.run is none and draft.any_switch is none and draft.switches.is_empty()
     invariant has_labels(lines[..index], draft.labels)
 
     draft.read_build(words_of(line)) catch e { fail e.at(index) }

@@ -88,7 +88,6 @@ pub proof fn order_of_lines_is_ignored(a: Str, b: Str) {
   claim if parse(a) returns first and parse(b) returns second { first == second }
 
   if parse(a) returns first and parse(b) returns second {
-    prove first.labels == second.labels
     prove every position in 0..first.labels.size {
       first.builds[position] == second.builds[position]
     } by {
@@ -100,10 +99,6 @@ pub proof fn order_of_lines_is_ignored(a: Str, b: Str) {
       if time_in(first.costs, task) is some(length) {
         same_times(a.lines(), b.lines(), first.labels, task, length)
       }
-
-      if time_in(second.costs, task) is some(length) {
-        same_times(a.lines(), b.lines(), first.labels, task, length)
-      }
     }
 
     prove time_in(first.costs, :run) == time_in(second.costs, :run)
@@ -113,8 +108,6 @@ pub proof fn order_of_lines_is_ignored(a: Str, b: Str) {
     } by {
       prove time_in(first.costs, :switch(route)) == time_in(second.costs, :switch(route))
     }
-
-    prove first.costs.switches == second.costs.switches
   }
 }
 
