@@ -82,18 +82,37 @@ A batch's efficiency is the information that it's expected to give about the cul
 A build that costs nothing to switch to, because it's in place or its switch is `0s`, is shown with its longest batch that's over four fifths as efficient as its best. That saves you asking again after every run. It's still ranked by its worth, so it may stand above a row whose printed figures look better.
 
 ## What's proved
-- Each build's totals count every result once, and are the same in any order of entry. The advice is worked out from those totals alone.
-- An untestable build is never chosen for a trial.
-- A single pass never clears a build. Before a verdict clears the builds that are older than it, the newest of them has passed at least twice, and none of them has failed.
-- Suspects that no available test can separate are never split, in the list of groups or in a verdict. Suspects that a test can separate are never joined.
-- A verdict blames builds only if the newest of them has failed. If it allows that no build has the bug, then none has failed.
-- Given the figures for a build's batches, its worth is that of the most efficient one. The batch that's offered is that efficient if there's a switch to pay for, and at least four fifths as efficient if there isn't.
-- Given the builds' worths, none is worth more than the first row's. A trial that confirms an answer isn't chosen by worth.
+These cover every run that gives advice, whatever numbers the C library returns. That a valid file gets advice at all is only tested.
 
-These hold whatever numbers the C library returns.
+**Reading the file.** These proofs start from each line's words. Splitting a line into words, skipping comments, and reading a number, a time or a build's name and description from the words are only tested.
+- The builds are those of the `build` lines, in order. A build is untestable exactly if an `untestable` line names it.
+- Each `pass` and `fail` line is counted once, for its own build. The times are those that the lines give.
+- Two accepted files with the same lines give the same builds, totals and times, in whatever order the lines stand, so long as the `build` lines keep theirs.
+- The advice is worked out from those, `--current` and `--confidence`.
+
+**Naming an answer.** These take the chances as given.
+- A verdict has the confidence that was asked for, unless no other answer is possible.
+- An answer that has that confidence, and is likelier than any other, is named at once. The exception is one that lacks a failure of its own or two passes just before it, and then a trial is asked for to confirm it.
+- A trial that confirms an answer is on a build that lacks those results, for an answer that has the confidence.
+- A single pass never clears a build. Before a verdict clears the builds that are older than it, the newest of them has passed at least twice, and none of them has failed.
+- A verdict blames builds only if the newest of them has failed. If it allows that no build has the bug, then none has failed. It never leaves out a later start that's still possible.
+- Suspects that no available test can separate are never split, in the list of groups or in a verdict. Suspects that a test can separate are never joined.
+
+**Choosing a trial.** These take each batch's figures as given.
+- A build that the file marks untestable is never chosen for a trial.
+- A build's worth is that of its most efficient batch. The batch that's offered is that efficient if there's a switch to pay for, and at least four fifths as efficient if there isn't.
+- Every trial, even one that confirms an answer, is the batch that's offered for its build, with the file's times and the build that's in place.
+- No testable build is worth more than the first row's. A trial that confirms an answer isn't chosen by worth.
+
+**Printing.** The "Next" line has the name and the number of runs of the trial that was chosen, and "Likely culprit" is followed by the name of the verdict's build. The rest of the output is only tested.
 
 ## What's only tested
-- Reading the file, and turning the advice into words.
 - The odds, each batch's figures, which switching time applies, and the later rows, against a slow model that tries 2,000 failure rates one by one. That model also checks the whole choice of trials against every batch on every testable build.
+- The printed words. src/printed.tests reads back every name and figure that the command prints for hundreds of random files of up to 12 builds, and compares them with that model. Those runs use Stet's own math in place of the C library's.
+- That a file is accepted in any order, and gives the same output however its results are split among lines.
+- The messages for mistakes, the exit codes, and the limits on `--confidence`.
 - That following the advice ends, and finds the culprit about as often as it says. test/hunts.py plays 160 hunts for planted bugs.
 - Long histories. test/large.sh has 100,000 builds and a billion runs, and takes about a second.
+
+## What's checked as it runs
+That a file has at most a billion runs, that a run takes some time, that no time is negative, and that the confidence is within its limits. The program isn't proved never to panic.
