@@ -98,7 +98,7 @@ These cover every run that gives advice, whatever numbers the C library returns.
 - A verdict blames builds only if the newest of them has failed. If it allows that no build has the bug, then none has failed. It never leaves out a later start that's still possible.
 - Suspects that no available test can separate are never split, in the list of groups or in a verdict. Suspects that a test can separate are never joined.
 
-**Choosing a trial.** These take each batch's figures as given.
+**Choosing a trial.** These take each build's list of batches and their figures as given. That the list has every size of batch is only tested.
 - A build that the file marks untestable is never chosen for a trial.
 - A build's worth is that of its most efficient batch. The batch that's offered is that efficient if there's a switch to pay for, and at least four fifths as efficient if there isn't.
 - Every trial, even one that confirms an answer, is the batch that's offered for its build, with the file's times and the build that's in place.
