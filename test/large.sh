@@ -25,3 +25,22 @@ awk 'BEGIN {
   print "build new"; print "fail new 999999999"
 }' | "$PROGRAM" > out
 grep -qxF 'Next: test old once.' out
+
+# The newest build is in place and known to be broken, so more runs of it teach nothing. That holds
+# however quick they are, and however many suspects' chances have to be added up.
+awk 'BEGIN {
+  print "run 1us"; print "switch 10h"; print "fail b69999 5"
+  for (i = 0; i < 70000; i++) print "build b" i
+}' | "$PROGRAM" --current b69999 > out
+grep -q '^Next: test b34999 ' out
+
+awk 'BEGIN {
+  print "run 10us"; print "switch 1h"; print "build old"
+  for (i = 0; i < 29998; i++) print "build b" i "\nuntestable b" i
+  print "build new"; print "fail new 5"
+}' | "$PROGRAM" --current new --confidence 99.9999 > out
+grep -q '^Next: test old ' out
+
+printf '%s\n' 'run 1us' 'switch 1000h' 'build old' 'build new' 'pass old' \
+  'pass new 400000000' 'fail new 400000000' | "$PROGRAM" --current new > out
+grep -q '^Next: test old ' out
