@@ -41,3 +41,14 @@ test "a forecast matches one made a run at a time, even after a billion passes" 
   expect is_close(actual.failure_chance, expected.failure_chance, 1e-5)
   expect is_close(actual.mean_runs, expected.mean_runs, 1e-5)
 }
+
+// If two starts' chances of a failure are near p and differ by d, a trial seems to teach about
+// d² / (p (1 - p)) bits at most. That has to stay well below what trials.stet counts as negligible.
+test "a forecast's rounding error can't pass for information, however many runs there have been" {
+  failures = each(0, 1, 300, 1_000_000, 30_000_000, 400_000_000, 1_000_000_000)
+  passes = each(0, 998, 999, 1_000_000, 400_000_001, 1_000_000_000)
+  runs = each(1, 2, 50, 2000)
+  expected = plain_forecast(failures, passes, runs).failure_chance
+  error = Rate.after(failures, passes).forecast(runs).failure_chance - expected
+  expect error * error <= 1e-15 * max(expected * (1.0 - expected), 1e-13)
+}

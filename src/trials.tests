@@ -1,5 +1,6 @@
+import random { Rng }
 import ./model
-import ./samples { SmallHistory, builds_of, tested, untestable, untested }
+import ./samples { SmallHistory, StdMath, builds_of, tested, untestable, untested }
 
 fn plan(builds: [Build], switch_time: Duration, current: Size? = none) -> List<Candidate> {
   best_of_each(builds, belief.weigh(builds), Costs { run: 1s, any_switch: switch_time }, current)
@@ -60,4 +61,18 @@ test "each trial is as good as the model says, and no other batch is better" (
       expect other_worth * share <= trial.bits_per_second() * 1.001 + 1e-9
     }
   }
+}
+
+// From 1 to `most`, with each order of magnitude as likely as the next.
+fn any_scale(edit rng: Rng, most: Int) -> Int { F64(most).pow(rng.float()).to_int_clamped(1, most) }
+
+// Any worth at all would beat a switch that's slow enough.
+test "a build that fails alike under every suspect is worth nothing, however many there are"
+    with Libm = StdMath {} {
+  set_time_limit(120s)
+  var rng = random.new(u64(each(0..12)))
+  gap = any_scale(edit rng, 50_000)
+  older = List.filled_by(rng.below(50_000), at => Build { is_testable: at % gap == 0 })
+  broken = tested(any_scale(edit rng, 10_000) - 1, any_scale(edit rng, 10_000))
+  expect plan(older + [broken], 0s).last()?.worth == 0.0
 }
