@@ -1,4 +1,8 @@
 // How likely each start is, given every pass and failure.
+//
+// Chances are added exactly. Over thousands of starts, a plain sum's rounding error would look like
+// something that a trial could learn.
+import math
 import ./history { Build }
 import ./libm { Libm }
 import ./rate { Rate }
@@ -42,13 +46,15 @@ fn log_prior(start: Size, build_count: Size) -> F64 {
 fn chances_from_logs(log_weights: [F64]) -> List<F64> {
   largest = log_weights.max() else panic("some start is always possible")
   weights = log_weights.map(log_weight => Libm.exp(log_weight - largest))
-  total = weights.sum()
+  total = math.exact_sum(weights)
   weights.map(weight => weight / total)
 }
 
 pub fn Belief.starts_in(self, group: Group) -> [Start] { @starts[group.first..group.last + 1] }
 
-pub fn Belief.chance_of(self, group: Group) -> F64 { @starts_in(group).sum(start => start.chance) }
+pub fn Belief.chance_of(self, group: Group) -> F64 {
+  math.exact_sum(@starts_in(group).map(start => start.chance))
+}
 
 // The expected share of a broken build's runs that fail.
 pub fn Belief.failure_rate(self) -> F64 { @starts.sum(start => start.chance * start.rate.mean()) }

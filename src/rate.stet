@@ -29,7 +29,11 @@ pub data Forecast { failure_chance: F64, mean_runs: F64 }
 // The forecast for a broken build.
 pub fn Rate.forecast(self, runs: Size) -> Forecast {
   limit = F64(runs)
-  all_pass = Libm.exp(log_gamma_ratio(@beta, @alpha) - log_gamma_ratio(@beta + limit, @alpha))
+
+  // The chance is the same with alpha and the limit swapped. The smaller step loses fewer digits.
+  step = min(@alpha, limit)
+  shift = max(@alpha, limit)
+  all_pass = Libm.exp(log_gamma_ratio(@beta, step) - log_gamma_ratio(@beta + shift, step))
   failure_chance = 1.0 - all_pass
 
   // This is the sum, over the runs, of the chance that each is reached. Alpha is never 1.

@@ -1,9 +1,10 @@
 // What a batch of runs on each build would teach, and how long it would take.
-import ./belief { Belief }
+import math { ExactSum }
+import ./belief { Belief, Start }
 import ./costs { Costs }
 import ./history { Build }
 import ./libm { Libm }
-import ./suspects { Group }
+import ./suspects
 
 // Switch to a build, and run it up to `runs` times or until it fails.
 pub data Trial {
@@ -41,37 +42,39 @@ const negligible_bits = 1e-12
 const good_enough_share = 0.8
 
 // Running totals for one size of batch, over the starts that would make a build broken. Each term
-// is weighted by the chance of its starts.
+// is weighted by the chance of its starts. The two that the bits come from are exact, since they
+// have to cancel when there's nothing to learn.
 data Batch {
   runs: Size,
-  failure_chance: F64 = 0.0,
-  runs_saved: F64 = 0.0,  // by stopping at the first failure
-  noise_bits: F64 = 0.0,  // the doubt about the outcome that would remain if the group were known
+  failure_chance: ExactSum = ExactSum.new(),
+  runs_saved: F64 = 0.0,                  // by stopping at the first failure
+  noise_bits: ExactSum = ExactSum.new(),  // the doubt about the outcome if the group were known
 }
 
-fn Batch.add_group(edit self, belief: Belief, group: Group) {
-  var failure_chance = 0.0
-  for start in belief.starts_in(group) {
+fn Batch.add_group(edit self, starts: [Start], group_chance: F64) {
+  var failing = ExactSum.new()
+  for start in starts {
     forecast = start.rate.forecast(@runs)
-    failure_chance += start.chance * forecast.failure_chance
+    failing.add(start.chance * forecast.failure_chance)
     @runs_saved += start.chance * (F64(@runs) - forecast.mean_runs)
   }
 
-  @failure_chance += failure_chance
-  group_chance = belief.chance_of(group)
+  failure_chance = failing.value()
+  @failure_chance.add(failure_chance)
   if group_chance > 0.0 {
-    @noise_bits += group_chance * entropy(failure_chance / group_chance)
+    @noise_bits.add(group_chance * entropy(failure_chance / group_chance))
   }
 }
 
 // The bits are the mutual information between the culprit's group and whether the batch fails. So a
 // trial earns nothing for what it can't settle inside a group.
 fn Batch.trial(self, build: Size, switch_time: Duration, run_time: Duration) -> Trial {
-  bits = entropy(@failure_chance) - @noise_bits
+  failure_chance = @failure_chance.value()
+  bits = entropy(failure_chance) - @noise_bits.value()
   Trial {
     build,
     runs: @runs,
-    failure_chance: @failure_chance,
+    failure_chance,
     bits: if bits < negligible_bits { 0.0 } else { bits },
     seconds: switch_time.float_seconds() + (F64(@runs) - @runs_saved) * run_time.float_seconds(),
   }
@@ -110,7 +113,8 @@ pub fn best_of_each(
 
     // Each testable build ends one more group, until the possible starts run out.
     if groups.get(groups_added) is some(group) {
-      for edit batch in batches { batch.add_group(belief, group) }
+      group_chance = belief.chance_of(group)
+      for edit batch in batches { batch.add_group(belief.starts_in(group), group_chance) }
       groups_added += 1
     }
 
