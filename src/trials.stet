@@ -105,6 +105,22 @@ pub fn best_of_each(
     candidate.is_efficient(costs.switch_time(current, candidate.trial.build))
   }
 
+  // Each candidate, with its worth, is the choice among every size of batch on one build.
+  claim every candidate in result {
+    any best_batch(_, _) returned chosen { identical(chosen, candidate) }
+  }
+
+  claim before best_batch(options, _) {
+    options.size == batch_sizes.size and every at, option in options {
+      option.runs == batch_sizes[at] and option.build == options[0].build
+    }
+  }
+
+  // Each batch is timed with these costs, and for the build that's in place.
+  claim before Batch.trial(_, build, switch_time, run_time) {
+    switch_time == costs.switch_time(current, build) and run_time == costs.run
+  }
+
   groups = suspects.groups(builds)
   var batches = batch_sizes.map(runs => Batch { runs })
   var candidates = List<Candidate>(), groups_added = 0
