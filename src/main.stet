@@ -34,6 +34,11 @@ Options is cli.Cli {
 data Failure { exit_code: u8, message: Text }
 
 fn read_hunt(file: cli.FileOrDash?) -> Hunt {
+  // All that was read is parsed.
+  claim before hunt.parse(parsed) {
+    last io.Reader.read_all returned contents and parsed.bytes == contents
+  }
+
   bytes = io.reader_or_stdin(file?.path()).read_all() catch e {
     fail Failure { exit_code: 2, message: "{e}" }
   }
@@ -92,6 +97,11 @@ fn run(options: Options) {
 }
 
 fn main() -> u8 {
+  // The options are the command line's.
+  claim before run(used) {
+    last cli.read<Options> returned given and identical(given, used)
+  }
+
   options = cli.read<Options>("flakehunt") catch e { return cli.report(e) }
   run(options) catch e {
     return io.report(e.exit_code, "flakehunt: {system.unquoted_line(e.message)}")
