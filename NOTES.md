@@ -1,7 +1,9 @@
 # Notes
 
 ## Open questions
-None.
+1. Should a trial that confirms an answer ask for just the passes that it lacks? It asks for its build's usual batch, though two passes end the hunt. With builds a, b and c, `run 30s`, `switch 5m`, `untestable b`, `pass b 400`, `pass c 98` and `fail c 2`, that's 50 runs of a in 30 minutes, where 6 minutes would do. The longer batch does make the answer surer.
+2. Should the command say when the confidence is out of reach? If no failure is ever seen, a billion passes only bring "no build has the bug" to 99.997%. Above that, it asks for more runs until the file is refused for having too many. The alternatives are a message, or a lower limit on `--confidence`.
+3. Should the rate stop at "over 99%"? After 996 failures and 4 passes, a broken build "fails about 100% of its runs", which could be read as not flaky at all.
 
 ## Rules that must always hold
 1. The same results give the same advice, in whatever order I enter them.
@@ -13,16 +15,18 @@ None.
 7. With that same exception, a batch that I'm told to run without a switch is at least four fifths as efficient as the best on any testable build.
 
 ## Other rules
-- The builds start out equally suspect. Until a failure is recorded, it's even odds that none of them has the bug, and enough passes end the hunt with that answer.
+- The builds start out equally suspect. Until a failure is recorded, it's even odds that none of them has the bug, and enough passes end the hunt with that answer, at a confidence of up to 99.997.
 - Before any result, a broken build is expected to fail one run in three, with one chance in ten that its rate is below 1%.
 - If the oldest build is the culprit, it's shown with "(or earlier)".
 - Results on an untestable build still count, since it may have been testable once.
 - If an answer is likely enough but lacks a second pass just before it, or a failure of its own, the advice is to test that build, whatever the switch costs. If it lacks both, the failure comes first.
 - If no test could change the answer, it's given at once, even with no results.
 - A batch has 1, 2, 3 or 5 times a power of ten runs, up to a million.
+- A batch that would teach less than a trillionth of a bit counts as teaching nothing, in rules 6 and 7 too.
 - A tie in worth goes to the older build. At most three rows are shown, and a later one only if its worth is over half of the first's.
 - At most five groups of suspects are listed, and the rest are added up.
 - A chance is never rounded to 0% or 100%. A verdict says 100% only if failures and untestable builds leave no other answer.
 - The failure rate is an estimate, and is rounded to a whole number: "about 1 run in N" below a half, and "about N% of its runs" from there up, which may be 100%.
 - A build's name is one word, and case matters. Giving a name or a time twice is a mistake.
-- The confidence has to be above 50 and at most 99.9999.
+- The file has to be UTF-8, even in descriptions and comments. A time is rounded down to the microsecond.
+- The confidence has to be above 50 and at most 99.9999. If an answer's chance is exactly that, rounding decides whether it's named now or after another trial.

@@ -72,12 +72,12 @@ Blank lines and lines that start with `#` are skipped. With no file, or `-`, it 
 - `--current BUILD` names the build that's in place, which costs nothing to switch to.
 - `--confidence PERCENT` is how likely an answer has to be before it's named. The default is 95.
 
-It exits with 0 after any advice, 1 for a mistake in the file, 2 for a bad option or a file that can't be read, and 3 if its output can't be written.
+It exits with 0 after any advice, 1 for a mistake in the file, 2 for a bad option or a file that can't be read, and 3 if its output can't be written. If it writes to a pipe that has been closed, it ends quietly with 141.
 
 ## How it weighs the results
 It assumes that builds before the culprit never fail, and that the culprit and all later builds fail at one unknown rate, each run independently. So leave out failures that have another cause. It sums over every rate for each starting point, using the C library's `lgamma`, `log1p` and `exp`, which run in the program's own process. It looks one batch ahead.
 
-A batch's efficiency is the information that it's expected to give about the culprit, divided by its expected time. A build's worth is the bits per second of its most efficient batch. The rows are ordered by worth, and "Next" names the first.
+A batch's efficiency is the information that it's expected to give about the culprit, divided by its expected time. That counts whether the batch fails, and not on which run. A build's worth is the bits per second of its most efficient batch. The rows are ordered by worth, and "Next" names the first.
 
 A build that costs nothing to switch to, because it's in place or its switch is `0s`, is shown with its longest batch that's over four fifths as efficient as its best. That saves you asking again after every run. It's still ranked by its worth, so it may stand above a row whose printed figures look better.
 
@@ -88,9 +88,9 @@ These cover every run that gives advice, whatever numbers the C library returns.
 - The builds are those of the `build` lines, in order. A build is untestable exactly if an `untestable` line names it.
 - Each `pass` and `fail` line is counted once, for its own build. The times are those that the lines give.
 - Two accepted files with the same lines give the same builds, totals and times, in whatever order the lines stand, so long as the `build` lines keep theirs.
-- The advice is worked out from those, `--current` and `--confidence`.
+- All the input that was read is parsed, and the advice is worked out from it and the command line's `--current` and `--confidence`.
 
-**Naming an answer.** These take the chances as given.
+**Naming an answer.** These take each answer's chance as given. Working it out, and adding it up over a group of suspects, are only tested.
 - A verdict has the confidence that was asked for, unless no other answer is possible.
 - An answer that has that confidence, and is likelier than any other, is named at once. The exception is one that lacks a failure of its own or two passes just before it, and then a trial is asked for to confirm it.
 - A trial that confirms an answer is on a build that lacks those results, for an answer that has the confidence.
@@ -98,10 +98,11 @@ These cover every run that gives advice, whatever numbers the C library returns.
 - A verdict blames builds only if the newest of them has failed. If it allows that no build has the bug, then none has failed. It never leaves out a later start that's still possible.
 - Suspects that no available test can separate are never split, in the list of groups or in a verdict. Suspects that a test can separate are never joined.
 
-**Choosing a trial.** These take each build's list of batches and their figures as given. That the list has every size of batch is only tested.
+**Choosing a trial.** These take the list of batch sizes and each batch's figures as given. Those are only tested.
 - A build that the file marks untestable is never chosen for a trial.
-- A build's worth is that of its most efficient batch. The batch that's offered is that efficient if there's a switch to pay for, and at least four fifths as efficient if there isn't.
+- A build's worth is that of its most efficient batch, of all the sizes in that list. The batch that's offered is that efficient if there's a switch to pay for, and at least four fifths as efficient if there isn't.
 - Every trial, even one that confirms an answer, is the batch that's offered for its build, with the file's times and the build that's in place.
+- The build that's in place costs nothing to switch to, and any other costs a time that the file gives for such a switch. That the most specific one applies is only tested.
 - No testable build is worth more than the first row's. A trial that confirms an answer isn't chosen by worth.
 
 **Printing.** The "Next" line has the name and the number of runs of the trial that was chosen, and "Likely culprit" is followed by the name of the verdict's build. The rest of the output is only tested.
@@ -112,7 +113,8 @@ These cover every run that gives advice, whatever numbers the C library returns.
 - That a file is accepted in any order, and gives the same output however its results are split among lines.
 - The messages for mistakes, the exit codes, and the limits on `--confidence`.
 - That following the advice ends, and finds the culprit about as often as it says. test/hunts.py plays 160 hunts for planted bugs.
-- Long histories. test/large.sh has 100,000 builds and a billion runs, and takes about a second.
+- That rounding error doesn't make a useless trial look worthwhile, with tens of thousands of builds or up to a billion failures.
+- Long histories. test/large.sh has one of 100,000 builds and a billion runs, whose advice takes a second or two.
 
 ## What's checked as it runs
 That a file has at most a billion runs, that a run takes some time, that no time is negative, and that the confidence is within its limits. The program isn't proved never to panic.
