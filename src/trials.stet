@@ -136,7 +136,12 @@ pub fn best_of_each(
 
     switch_time = costs.switch_time(current, position)
     options = batches.map(batch => batch.trial(position, switch_time, costs.run))
-    candidates.push(best_batch(options, switch_time))
+    offer = best_batch(options, switch_time)
+
+    // Whichever batch is chosen, it's on this build.
+    prove every option in options { option.build == position }
+    prove offer.trial.build == position
+    candidates.push(offer)
   }
 
   candidates
