@@ -1,32 +1,35 @@
 # Notes
 
 ## Open questions
-1. Should a trial that confirms an answer ask for just the passes that it lacks? It asks for its build's usual batch, though two passes end the hunt. With builds a, b and c, `run 30s`, `switch 5m`, `untestable b`, `pass b 400`, `pass c 98` and `fail c 2`, that's 50 runs of a in 30 minutes, where 6 minutes would do. The longer batch does make the answer surer.
-2. Should the command say when the confidence is out of reach? If no failure is ever seen, a billion passes only bring "no build has the bug" to 99.997%. Above that, it asks for more runs until the file is refused for having too many. The alternatives are a message, or a lower limit on `--confidence`.
-3. Should the rate stop at "over 99%"? After 996 failures and 4 passes, a broken build "fails about 100% of its runs", which could be read as not flaky at all.
+None.
 
 ## Rules that must always hold
 1. The same results give the same advice, in whatever order I enter them.
 2. A single pass never clears a build, whatever the odds.
 3. I'm never told to test a build that I marked untestable.
 4. Suspects that no available test can separate are reported together.
-5. No change is blamed unless the bug was seen with it, and never seen before it.
+5. With no background rate, no change is blamed unless the bug was seen with it, and never seen before it.
 6. I'm told to pay for a switch only if no batch on any testable build teaches more for the time, unless the trial is to confirm an answer.
 7. With that same exception, a batch that I'm told to run without a switch is at least four fifths as efficient as the best on any testable build.
+8. With a background rate, no change is blamed on a single failure, and no verdict hides a failure on a build that it clears.
+9. `background 0%` gives the same advice as no such line. "A background rate" means one above 0%.
 
 ## Other rules
 - The builds start out equally suspect. Until a failure is recorded, it's even odds that none of them has the bug, and enough passes end the hunt with that answer, at a confidence of up to 99.997.
+- With a background rate, failures rule nothing out. Every build stays a suspect, and so does "no build has the bug", which starts at even odds.
 - Before any result, a broken build is expected to fail one run in three, with one chance in ten that its rate is below 1%.
 - If the oldest build is the culprit, it's shown with "(or earlier)".
 - Results on an untestable build still count, since it may have been testable once.
-- If an answer is likely enough but lacks a second pass just before it, or a failure of its own, the advice is to test that build, whatever the switch costs. If it lacks both, the failure comes first.
+- If an answer is likely enough but lacks a second pass just before it, or a failure of its own, the advice is to test that build, whatever the switch costs. With a background rate it needs two failures, both on the newest build that it blames. If it lacks both, the failures come first. An answer that allows "no build has the bug" needs no failures.
+- A verdict clears the builds that are older than all that it names, or every build if it names none. If those have any failures, untestable builds included, its last line counts their failures and their runs.
 - If no test could change the answer, it's given at once, even with no results.
 - A batch has 1, 2, 3 or 5 times a power of ten runs, up to a million.
 - A batch that would teach less than a trillionth of a bit counts as teaching nothing, in rules 6 and 7 too.
 - A tie in worth goes to the older build. At most three rows are shown, and a later one only if its worth is over half of the first's.
-- At most five groups of suspects are listed, and the rest are added up.
-- A chance is never rounded to 0% or 100%. A verdict says 100% only if failures and untestable builds leave no other answer.
+- At most five groups of suspects are listed, older first in a tie, and the rest are added up.
+- A chance is never rounded to 0% or 100%. A verdict says 100% only if failures and untestable builds leave no other answer. With a background rate, that's only if no build is testable.
 - The failure rate is an estimate, and is rounded to a whole number: "about 1 run in N" below a half, and "about N% of its runs" from there up, which may be 100%.
-- A build's name is one word, and case matters. Giving a name or a time twice is a mistake.
+- With a background rate, that estimate counts both causes, and supposes that some build is broken. If there are failures but "no build has the bug" by itself is over 50% likely, the line says instead that they may all be background.
+- A build's name is one word, and case matters. Giving a name, a time or the background rate twice is a mistake.
 - The file has to be UTF-8, even in descriptions and comments. A time is rounded down to the microsecond.
 - The confidence has to be above 50 and at most 99.9999. If an answer's chance is exactly that, rounding decides whether it's named now or after another trial.
