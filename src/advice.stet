@@ -28,7 +28,7 @@ pub fn advise(
   }
 
   // Suspects that no test can separate are named together.
-  claim if result is :verdict(group) { suspects.is_whole(builds, group) }
+  claim if result is :verdict(group) { suspects.is_whole(builds, belief.background, group) }
 
   // A single pass never clears a build. Each build that's older than the verdict has never failed,
   // and has passed twice itself or is older than one that has.
@@ -48,14 +48,16 @@ pub fn advise(
   }
 
   // A verdict never leaves out a later start that's still possible.
-  claim if result is :verdict(group) { group.last == suspects.latest_start(builds) }
+  claim if result is :verdict(group) {
+    group.last == suspects.latest_start(builds, belief.background)
+  }
 
   // A verdict has the confidence that was asked for, unless there's no other answer.
   claim if result is :verdict(group) { is_likely_enough(builds, belief, group, confidence) }
 
   // An answer that qualifies is named at once, or else confirmed if it lacks results. Two can't
   // qualify if the chances add up to 1, but that depends on the C library.
-  claim every group in suspects.groups(builds) {
+  claim every group in suspects.groups(builds, belief.background) {
     if is_likely_enough(builds, belief, group, confidence) and leads(builds, belief, group) {
       if lacks_results(builds, group, group.first - 1) or lacks_results(builds, group, group.last) {
         result is :confirm(_)
@@ -67,7 +69,7 @@ pub fn advise(
 
   // A trial only confirms an answer that's likely enough, and is on a build that lacks results.
   claim if result is :confirm(trial) {
-    any group in suspects.groups(builds) {
+    any group in suspects.groups(builds, belief.background) {
       belief.chance_of(group) >= confidence and lacks_results(builds, group, trial.build)
     }
   }
@@ -92,7 +94,7 @@ pub fn advise(
     }
   }
 
-  groups = suspects.groups(builds)
+  groups = suspects.groups(builds, belief.background)
   leader = groups.max_by(group => belief.chance_of(group)) else panic("there's always a group")
 
   // With only one group, no test could change the answer.
@@ -109,12 +111,12 @@ pub fn advise(
 
 spec fn is_likely_enough(builds: [Build], belief: Belief, group: Group, confidence: F64) -> Bool {
   belief.chance_of(group) >= confidence
-    or (group.first == 0 and group.last == suspects.latest_start(builds))
+    or (group.first == 0 and group.last == suspects.latest_start(builds, belief.background))
 }
 
 // The group is likelier than any other.
 spec fn leads(builds: [Build], belief: Belief, group: Group) -> Bool {
-  every other in suspects.groups(builds) {
+  every other in suspects.groups(builds, belief.background) {
     other == group or belief.chance_of(other) < belief.chance_of(group)
   }
 }

@@ -1,3 +1,4 @@
+import ./background { no_background }
 import ./costs { Route }
 import ./libm { Libm }
 import ./model
@@ -6,7 +7,7 @@ import ./samples { SmallHistory, StdMath, builds_of, tested, untestable, unteste
 const some_costs = Costs { run: 1s, any_switch: 10s }
 
 fn advice_for(builds: [Build], confidence: F64 = 0.95) -> Advice {
-  advise(builds, belief.weigh(builds), some_costs, none, confidence)
+  advise(builds, belief.weigh(builds, no_background), some_costs, none, confidence)
 }
 
 fn verdict(first: Size, last: Size) -> Advice { :verdict(Group { first, last }) }
@@ -24,7 +25,7 @@ test "a single pass doesn't clear a build, even if the bug has shown on every ot
 
 test "a chance that's exactly the confidence is enough, and one that isn't a number never is" {
   builds = [tested(2, 0), tested(0, 1)]
-  var odds = belief.weigh(builds)
+  var odds = belief.weigh(builds, no_background)
   chance = odds.starts[1].chance
   expect advise(builds, odds, some_costs, none, chance) == verdict(1, 1)
   expect advise(builds, odds, some_costs, none, chance + 1e-15) is :explore(_)
@@ -75,7 +76,8 @@ test "the advice follows the model's odds, and lists the best trial first" (hist
     }
     :confirm(_) => {}
     :explore(best) => {
-      candidates = trials.best_of_each(builds, belief.weigh(builds), some_costs, none)
+      candidates =
+        trials.best_of_each(builds, belief.weigh(builds, no_background), some_costs, none)
       expect candidates.all(other => other.trial.bits_per_second() <= best[0].bits_per_second())
       expect best.map(trial => -trial.bits_per_second()).is_sorted()
       expect best.size <= 3
@@ -110,7 +112,7 @@ test "whatever is in place and whatever a switch costs, the trials are the model
 ) with Libm = StdMath {} {
   // The untested builds keep most hunts open, even if the history begins with a failure.
   builds = [untested, untested] + builds_of(history)
-  odds = belief.weigh(builds)
+  odds = belief.weigh(builds, no_background)
   prospects = model.every_prospect(builds, model.worlds(builds))
 
   // One build has a switching time of its own. The position past the newest build stands for none.
@@ -145,7 +147,7 @@ test "a trial that confirms an answer is its build's best batch, and pays only i
   costs.switches[Route { from: none, to: lacking }] = 100s
   costs.switches[Route { from: 0, to: lacking }] = 7s
 
-  :confirm(trial) = advise(builds, belief.weigh(builds), costs, current, 0.6)
+  :confirm(trial) = advise(builds, belief.weigh(builds, no_background), costs, current, 0.6)
     else panic("one answer is likely enough")
   expect trial.build == lacking
 

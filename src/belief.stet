@@ -3,39 +3,59 @@
 // Chances are added exactly. Over thousands of starts, a plain sum's rounding error would look like
 // something that a trial could learn.
 import math
-import ./history { Build }
+import ./background { Background }
+import ./history { Build, Tally }
 import ./libm { Libm }
+import ./mixed_rate { MixedRate }
 import ./rate { Rate }
 import ./suspects { Group }
 
-// The chance that the bug started here, and what's known of its failure rate if it did.
-pub data Start { chance: F64, rate: Rate }
+// The chance that the bug started here, and the results on the builds that are broken if it did.
+pub data Start { chance: F64, since: Tally }
 
 // This has an item for each start that's still possible, at that start's position.
-pub data Belief { starts: List<Start> }
+pub data Belief { starts: List<Start>, background: Background }
 
-pub fn weigh(builds: [Build]) -> Belief {
-  // No possible start comes after a failure, so every failure was on a broken build.
-  failures = builds.sum(build => build.tally.failures)
-  var passes_since = builds.sum(build => build.tally.passes)
-  var rates = List<Rate>(), log_weights = List<F64>()
-  for start in 0..=suspects.latest_start(builds) {
-    // The passes before the start were certain, so they don't change its weight.
-    rate = Rate.after(failures, passes_since)
-    log_weights.push(log_prior(start, builds.size) + rate.log_likelihood())
-    rates.push(rate)
-    if start < builds.size { passes_since -= builds[start].tally.passes }
+pub fn weigh(builds: [Build], background: Background) -> Belief {
+  claim result.background == background
+
+  // The results before a start are on sound builds, and so count the same as if none were broken.
+  var since = history.total(builds)
+  var tallies = List<Tally>()
+  for start in 0..=suspects.latest_start(builds, background) {
+    tallies.push(since)
+    if builds.get(start) is some(build) {
+      since.passes -= build.tally.passes
+      since.failures -= build.tally.failures
+    }
   }
+
+  var log_weights = map_tallies(tallies, tally => log_evidence(tally, background))
+  for start, edit log_weight in log_weights { log_weight += log_prior(start, builds.size) }
 
   var starts = List<Start>()
   for start, chance in chances_from_logs(log_weights) {
-    starts.push(Start { chance, rate: rates[start] })
+    starts.push(Start { chance, since: tallies[start] })
   }
 
-  Belief { starts }
+  Belief { starts, background }
 }
 
-// The builds are equally suspect. Until the bug has been seen, it's as likely as not that none of
+// Most builds have no results, so long stretches of starts share a tally, and one call of `f`.
+fn map_tallies(tallies: [Tally], f: fn(Tally) -> F64) -> List<F64> {
+  tallies.chunks_by(tally => tally).flat_map(alike => List.filled(alike.size, f(alike[0])))
+}
+
+// How well broken builds explain these results, apart from a factor that all the starts share.
+fn log_evidence(since: Tally, background: Background) -> F64 {
+  if background.is_zero() {
+    return Rate.after(since.failures, since.passes).log_likelihood()
+  }
+
+  MixedRate.after(since.failures, since.passes, background).log_likelihood_ratio()
+}
+
+// The builds are equally suspect. Before any result, it's as likely as not that none of
 // them has it.
 fn log_prior(start: Size, build_count: Size) -> F64 {
   if start == build_count { F64(build_count).ln() } else { 0.0 }
@@ -56,5 +76,19 @@ pub fn Belief.chance_of(self, group: Group) -> F64 {
   math.exact_sum(@starts_in(group).map(start => start.chance))
 }
 
-// The expected share of a broken build's runs that fail.
-pub fn Belief.failure_rate(self) -> F64 { @starts.sum(start => start.chance * start.rate.mean()) }
+// The expected share of a broken build's runs that fail, for any cause, if some build is broken.
+// It's only meaningful once a failure has been recorded.
+pub fn Belief.failure_rate(self) -> F64 {
+  if @background.is_zero() {
+    return @starts.sum(it => it.chance * Rate.after(it.since.failures, it.since.passes).mean())
+  }
+
+  // No failure has ruled out the last start, which is that no build has the bug.
+  culprits = @starts[..@starts.size - 1]
+  chances = culprits.map(start => start.chance)
+  means = map_tallies(culprits.map(start => start.since), since => {
+    MixedRate.after(since.failures, since.passes, @background).mean()
+  })
+
+  math.exact_dot(chances, means) / math.exact_sum(chances)
+}

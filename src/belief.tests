@@ -1,7 +1,9 @@
 import ./model
-import ./samples { SmallHistory, builds_of, tested, untested }
+import ./samples { Flakiness, SmallHistory, StdMath, builds_of, tested, untested }
 
-fn chances(builds: [Build]) -> List<F64> { weigh(builds).starts.map(start => start.chance) }
+fn chances(builds: [Build], per_million: Int = 0) -> List<F64> {
+  weigh(builds, Background { per_million }).starts.map(start => start.chance)
+}
 
 test "one pass makes a build less suspect, but not innocent" {
   // After one failure, a broken build passes with a chance of 2/5.
@@ -25,15 +27,35 @@ test "huge counts don't overflow" {
     == [0.0, 0.5, 0.5]
 }
 
-test "the odds match a model that tries each failure rate" (history: SmallHistory) {
-  builds = builds_of(history)
-  belief = weigh(builds)
-  worlds = model.worlds(builds)
+test "a failure that may be background only shifts the odds" {
+  // A sound build fails 10% of its runs, and a broken one is expected to fail 40%.
+  expect chances([tested(0, 1), untested], 100_000).map(chance => (chance * 7.0).to_fixed(12))
+    == ["4.000000000000", "1.000000000000", "2.000000000000"]
+}
+
+fn expect_modeled_odds(builds: [Build], background: Background) {
+  belief = weigh(builds, background)
+  worlds = model.worlds(builds, background)
   expect belief.starts.size == worlds[worlds.size - 1].start + 1
   for position, start in belief.starts {
     expected = worlds.filter(world => world.start == position).sum(world => world.chance)
     expect start.chance.is_near(expected, 1e-4)
   }
 
-  expect belief.failure_rate().is_near(worlds.sum(world => world.chance * world.rate), 1e-4)
+  expected_rate = if background.is_zero() {
+    worlds.sum(world => world.chance * world.rate)
+  } else {
+    model.broken_rate(builds, worlds)
+  }
+
+  expect belief.failure_rate().is_near(expected_rate, 1e-4)
+}
+
+test "the odds match a model that tries each failure rate" (history: SmallHistory) {
+  expect_modeled_odds(builds_of(history), Flakiness.steady.background())
+}
+
+test "they match it at any background rate" (history: SmallHistory, flakiness: Flakiness)
+    with Libm = StdMath {} {
+  expect_modeled_odds(builds_of(history), flakiness.background())
 }

@@ -55,7 +55,15 @@ pub proof fn order_of_entry_is_ignored(a: [Entry], b: [Entry], build_count: Size
   claim add_up(a, build_count) == add_up(b, build_count)
 }
 
-// The oldest build that has failed. The bug can't have started after it.
+// All the results on these builds.
+pub fn total(builds: [Build]) -> Tally {
+  Tally {
+    passes: builds.sum(build => build.tally.passes),
+    failures: builds.sum(build => build.tally.failures),
+  }
+}
+
+// The oldest build that has failed.
 pub fn first_failure(builds: [Build]) -> Size? {
   builds.find_where(build => build.tally.failures > 0)
 }

@@ -5,6 +5,7 @@ import cli
 import io
 import system
 import ./advice
+import ./background { no_background }
 import ./belief
 import ./hunt { Hunt }
 import ./report
@@ -62,7 +63,7 @@ fn run(options: Options) {
     last hunt.parse returned parsed
       and identical(builds, parsed.builds)
       and identical(costs, parsed.costs)
-      and last belief.weigh(weighed) returned weights
+      and last belief.weigh(weighed, _) returned weights
       and identical(weighed, builds)
       and identical(weights, chances)
       and identical(confidence, options.confidence / 100.0)
@@ -89,7 +90,7 @@ fn run(options: Options) {
 
   input = read_hunt(options.file)
   current = find_current(input, options.current)
-  odds = belief.weigh(input.builds)
+  odds = belief.weigh(input.builds, no_background)
   answer = advice.advise(input.builds, odds, input.costs, current, options.confidence / 100.0)
   io.with_stdout(print => print(report.render(input, odds, answer))) catch e {
     fail Failure { exit_code: 3, message: "the output is incomplete: {e.text()}" }

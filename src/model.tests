@@ -1,31 +1,40 @@
 // A slow model of the odds. It tries thousands of failure rates one by one, and uses neither the C
 // library nor any formula of the program's.
+import ./background { Background, no_background }
 import ./history { Build }
 import ./trials { Trial }
 
-// One way that things could be, and its chance.
-pub data World { start: Int, rate: F64, chance: F64 }
+// One way that things could be, and its chance. `rate` is a broken build's, from both causes.
+pub data World { start: Int, rate: F64, sound_rate: F64, chance: F64 }
 
 const rate_count = 2000
 
-pub fn worlds(builds: [Build]) -> List<World> {
+pub fn worlds(builds: [Build], background: Background = no_background) -> List<World> {
+  sound_rate = F64(background.per_million) / 1_000_000.0
   var found = List<World>()
   for start in 0..=builds.size {
     for step in 0..rate_count {
-      // The prior makes the square root of the rate uniform.
-      rate = ((F64(step) + 0.5) / F64(rate_count)).powi(2)
+      // The prior makes the square root of the bug's own rate uniform.
+      own_rate = ((F64(step) + 0.5) / F64(rate_count)).powi(2)
+      rate = sound_rate + (1.0 - sound_rate) * own_rate
       var chance = if start == builds.size { 0.5 } else { 0.5 / F64(builds.size) }
       for position, build in builds {
-        fails_at = if position >= start { rate } else { 0.0 }
+        fails_at = if position >= start { rate } else { sound_rate }
         chance *= fails_at.powi(build.tally.failures) * (1.0 - fails_at).powi(build.tally.passes)
       }
 
-      if chance > 0.0 { found.push(World { start, rate, chance }) }
+      if chance > 0.0 or sound_rate > 0.0 { found.push(World { start, rate, sound_rate, chance }) }
     }
   }
 
   total = found.sum(world => world.chance)
   found.map(world => World { ..world, chance: world.chance / total })
+}
+
+// A broken build's expected rate, supposing that there is one.
+pub fn broken_rate(builds: [Build], possible: [World]) -> F64 {
+  broken = possible.filter(world => world.start < builds.size)
+  broken.sum(world => world.chance * world.rate) / broken.sum(world => world.chance)
 }
 
 pub data Prospect { failure_chance: F64, bits: F64, mean_runs: F64 }

@@ -3,6 +3,7 @@ import printf
 import unicode
 import ./advice { Advice }
 import ./belief { Belief }
+import ./history
 import ./hunt { Hunt }
 import ./suspects { Group }
 import ./trials { Trial }
@@ -41,7 +42,8 @@ spec fn asks_for(text: Str, hunt: Hunt, trial: Trial) -> Bool {
 }
 
 fn verdict_chance(hunt: Hunt, belief: Belief, group: Group) -> Text {
-  is_only_group = group.first == 0 and group.last == suspects.latest_start(hunt.builds)
+  is_only_group =
+    group.first == 0 and group.last == suspects.latest_start(hunt.builds, belief.background)
   if is_only_group { "100%" } else { percent(belief.chance_of(group)) }
 }
 
@@ -85,7 +87,8 @@ fn trial_table(hunt: Hunt, best: [Trial]) -> Text {
 }
 
 fn suspect_table(hunt: Hunt, belief: Belief) -> Text {
-  ranked = suspects.groups(hunt.builds).sorted_by(group => -belief.chance_of(group))
+  ranked =
+    suspects.groups(hunt.builds, belief.background).sorted_by(group => -belief.chance_of(group))
   var rows = List<List<Text>>()
   for group in ranked.first_items(max_groups_shown) {
     rows.push(["", percent(belief.chance_of(group)), describe_group(hunt, group)])
@@ -102,7 +105,7 @@ fn suspect_table(hunt: Hunt, belief: Belief) -> Text {
 }
 
 fn rate_line(hunt: Hunt, belief: Belief) -> Text {
-  if suspects.latest_start(hunt.builds) == hunt.builds.size {
+  if history.first_failure(hunt.builds) is none {
     return "No failure has been recorded, so the bug may just be rare.\n"
   }
 

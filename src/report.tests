@@ -1,10 +1,12 @@
+import ./background { no_background }
 import ./hunt
 
 fn hunt_with(lines: Str) -> Hunt { hunt.parse("run 1s\nswitch 1s\nbuild a\nbuild b\n{lines}") }
 
 fn verdict_on(lines: Str, first: Size, last: Size) -> Text {
   input = hunt_with(lines)
-  render(input, belief.weigh(input.builds), :verdict(Group { first, last })).lines()[0]
+  render(input, belief.weigh(input.builds, no_background), :verdict(Group { first, last }))
+    .lines()[0]
 }
 
 // The second case never comes from `advise`, whose verdicts leave out no later start.
@@ -18,7 +20,7 @@ test verdict_on {
 
 fn rate_after(failures: Size, passes: Size) -> Text {
   input = hunt_with("fail a {failures}\npass a {passes}")
-  rate_line(input, belief.weigh(input.builds))
+  rate_line(input, belief.weigh(input.builds, no_background))
 }
 
 // The wording changes at a half.
@@ -43,7 +45,7 @@ test "the suspects that aren't listed are counted one by one, even inside a grou
     pass d 100
     fail i
     """)
-  expect suspect_table(input, belief.weigh(input.builds)).ends_with("  (4 others)\n")
+  expect suspect_table(input, belief.weigh(input.builds, no_background)).ends_with("  (4 others)\n")
 }
 
 test percent {

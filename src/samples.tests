@@ -1,4 +1,5 @@
 // Short ways to write a history in a test.
+import ./background { Background }
 import ./history { Build, Tally }
 import ./libm { Libm }
 
@@ -26,6 +27,17 @@ pub fn builds_of(history: SmallHistory) -> List<Build> {
     Build { ..tested(small.passes, small.outcome.failures), is_testable: small.is_testable }
   })
 }
+
+pub table Flakiness | per_million: Int {
+  steady            | 0
+  least             | 1
+  slight            | 1000
+  usual             | 20_000
+  heavy             | 125_000
+  most              | 500_000
+}
+
+pub fn Flakiness.background(self) -> Background { Background { per_million: @per_million } }
 
 // A test's calls to the C library go to another process, which is too slow for a lot of advice.
 pub data StdMath {}

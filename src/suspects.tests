@@ -1,7 +1,7 @@
 import ./samples { tested, untestable, untested }
 
-fn spans(builds: [Build]) -> List<(Int, Int)> {
-  groups(builds).map(group => (Int(group.first), Int(group.last)))
+fn spans(builds: [Build], per_million: Int = 0) -> List<(Int, Int)> {
+  groups(builds, Background { per_million }).map(group => (Int(group.first), Int(group.last)))
 }
 
 test "with no failure, it may be that no build has the bug" {
@@ -22,4 +22,10 @@ test "untestable builds are grouped with the next build that can be tested" {
 test "a failure still counts after its build has become untestable" {
   lost = Build { ..tested(0, 1), is_testable: false }
   expect spans([untested, untestable, lost, untested]) == [(0, 0), (1, 2)]
+}
+
+test "with a background rate, a failure rules nothing out, and separates nothing" {
+  expect spans([tested(0, 1000), untested], 1) == [(0, 0), (1, 1), (2, 2)]
+  lost = Build { ..tested(0, 1), is_testable: false }
+  expect spans([untested, untestable, lost, untested], 1) == [(0, 0), (1, 3), (4, 4)]
 }

@@ -4,6 +4,7 @@ import ./belief { Belief, Start }
 import ./costs { Costs }
 import ./history { Build }
 import ./libm { Libm }
+import ./rate { Rate }
 import ./suspects
 
 // Switch to a build, and run it up to `runs` times or until it fails.
@@ -54,7 +55,7 @@ data Batch {
 fn Batch.add_group(edit self, starts: [Start], group_chance: F64) {
   var failing = ExactSum.new()
   for start in starts {
-    forecast = start.rate.forecast(@runs)
+    forecast = Rate.after(start.since.failures, start.since.passes).forecast(@runs)
     failing.add(start.chance * forecast.failure_chance)
     @runs_saved += start.chance * (F64(@runs) - forecast.mean_runs)
   }
@@ -121,7 +122,7 @@ pub fn best_of_each(
     switch_time == costs.switch_time(current, build) and run_time == costs.run
   }
 
-  groups = suspects.groups(builds)
+  groups = suspects.groups(builds, belief.background)
   var batches = batch_sizes.map(runs => Batch { runs })
   var candidates = List<Candidate>(), groups_added = 0
   for position, build in builds {

@@ -1,9 +1,15 @@
 import random { Rng }
+import ./background { no_background }
 import ./model
 import ./samples { SmallHistory, StdMath, builds_of, tested, untestable, untested }
 
 fn plan(builds: [Build], switch_time: Duration, current: Size? = none) -> List<Candidate> {
-  best_of_each(builds, belief.weigh(builds), Costs { run: 1s, any_switch: switch_time }, current)
+  best_of_each(
+    builds,
+    belief.weigh(builds, no_background),
+    Costs { run: 1s, any_switch: switch_time },
+    current,
+  )
 }
 
 fn best(candidates: [Candidate]) -> Trial {
