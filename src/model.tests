@@ -47,9 +47,9 @@ pub fn prospect(builds: [Build], possible: [World], build: Int, runs: Int) -> Pr
   var now = List.filled(kinds.size, 0.0), mean_runs = 0.0
   var if_failed = copy now, if_passed = copy now
   for world in possible {
-    is_broken = world.start <= build
-    all_pass = if is_broken { (1.0 - world.rate).powi(runs) } else { 1.0 }
-    mean_runs += world.chance * if is_broken { (1.0 - all_pass) / world.rate } else { F64(runs) }
+    rate = if world.start <= build { world.rate } else { world.sound_rate }
+    all_pass = (1.0 - rate).powi(runs)
+    mean_runs += world.chance * if rate > 0.0 { (1.0 - all_pass) / rate } else { F64(runs) }
     now[kinds[world.start]] += world.chance
     if_passed[kinds[world.start]] += world.chance * all_pass
     if_failed[kinds[world.start]] += world.chance * (1.0 - all_pass)

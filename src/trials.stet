@@ -1,11 +1,13 @@
 // What a batch of runs on each build would teach, and how long it would take.
 import math { ExactSum }
-import ./belief { Belief, Start }
+import ./background { Background }
+import ./belief { Belief }
 import ./costs { Costs }
-import ./history { Build }
+import ./history { Build, Tally }
 import ./libm { Libm }
-import ./rate { Rate }
-import ./suspects
+import ./mixed_rate { MixedRate }
+import ./rate { Forecast, Rate }
+import ./suspects { Group }
 
 // Switch to a build, and run it up to `runs` times or until it fails.
 pub data Trial {
@@ -42,29 +44,70 @@ const negligible_bits = 1e-12
 // advice.
 const good_enough_share = 0.8
 
-// Running totals for one size of batch, over the starts that would make a build broken. Each term
-// is weighted by the chance of its starts. The two that the bits come from are exact, since they
-// have to cancel when there's nothing to learn.
+// Running totals for one size of batch. They begin as if the build were sound under every start,
+// and are corrected for each group of starts that would make it broken. Each term is weighted by
+// the chance of its starts. Those that the bits come from are exact, since they have to cancel when
+// there's nothing to learn.
 data Batch {
   runs: Size,
+  if_sound: Forecast,
   failure_chance: ExactSum = ExactSum.new(),
-  runs_saved: F64 = 0.0,                  // by stopping at the first failure
-  noise_bits: ExactSum = ExactSum.new(),  // the doubt about the outcome if the group were known
+  runs_saved: F64,                           // by stopping at the first failure
+  noise_bits: ExactSum = ExactSum.new(),     // the doubt about the outcome if the group were known
+  group_failing: ExactSum = ExactSum.new(),  // the failure chance of the group that's being added
 }
 
-fn Batch.add_group(edit self, starts: [Start], group_chance: F64) {
-  var failing = ExactSum.new()
-  for start in starts {
-    forecast = Rate.after(start.since.failures, start.since.passes).forecast(@runs)
-    failing.add(start.chance * forecast.failure_chance)
-    @runs_saved += start.chance * (F64(@runs) - forecast.mean_runs)
-  }
+fn Batch.new(runs: Size, background: Background) -> Batch {
+  if_sound = mixed_rate.sound_forecast(background, runs)
+  var batch = Batch { runs, if_sound, runs_saved: F64(runs) - if_sound.mean_runs }
+  batch.count_as_sound(1.0)
+  batch
+}
 
-  failure_chance = failing.value()
+fn Batch.count_as_sound(edit self, chance: F64) {
+  @failure_chance.add(chance * @if_sound.failure_chance)
+  @noise_bits.add(chance * entropy(@if_sound.failure_chance))
+}
+
+fn Batch.add_start(edit self, chance: F64, if_broken: Forecast) {
+  @group_failing.add(chance * if_broken.failure_chance)
+  @runs_saved += chance * (@if_sound.mean_runs - if_broken.mean_runs)
+}
+
+fn Batch.end_group(edit self, group_chance: F64) {
+  failure_chance = @group_failing.value()
+  @group_failing = ExactSum.new()
+  @count_as_sound(-group_chance)
   @failure_chance.add(failure_chance)
   if group_chance > 0.0 {
     @noise_bits.add(group_chance * entropy(failure_chance / group_chance))
   }
+}
+
+// A broken build's forecast for each size of batch. They can be slow to work out, and long
+// stretches of starts have the same results, so the latest are kept.
+data Forecasts { since: Tally? = none, by_size: List<Forecast> = [] }
+
+fn Forecasts.update(edit self, since: Tally, background: Background) {
+  if @since == since { return }
+  @since = since
+  if background.is_zero() {
+    rate = Rate.after(since.failures, since.passes)
+    @by_size = batch_sizes.map(runs => rate.forecast(runs))
+  } else {
+    rate = MixedRate.after(since.failures, since.passes, background)
+    @by_size = batch_sizes.map(runs => rate.forecast(runs))
+  }
+}
+
+fn add_group(edit batches: [Batch], edit forecasts: Forecasts, belief: Belief, group: Group) {
+  for start in belief.starts_in(group) {
+    forecasts.update(start.since, belief.background)
+    for at, edit batch in batches { batch.add_start(start.chance, forecasts.by_size[at]) }
+  }
+
+  group_chance = belief.chance_of(group)
+  for edit batch in batches { batch.end_group(group_chance) }
 }
 
 // The bits are the mutual information between the culprit's group and whether the batch fails. So a
@@ -123,15 +166,14 @@ pub fn best_of_each(
   }
 
   groups = suspects.groups(builds, belief.background)
-  var batches = batch_sizes.map(runs => Batch { runs })
+  var batches = batch_sizes.map(runs => Batch(runs, belief.background)), forecasts = Forecasts {}
   var candidates = List<Candidate>(), groups_added = 0
   for position, build in builds {
     if not build.is_testable { continue }
 
     // Each testable build ends one more group, until the possible starts run out.
     if groups.get(groups_added) is some(group) {
-      group_chance = belief.chance_of(group)
-      for edit batch in batches { batch.add_group(belief.starts_in(group), group_chance) }
+      add_group(edit batches, edit forecasts, belief, group)
       groups_added += 1
     }
 

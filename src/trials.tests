@@ -1,15 +1,16 @@
 import random { Rng }
 import ./background { no_background }
 import ./model
-import ./samples { SmallHistory, StdMath, builds_of, tested, untestable, untested }
+import ./samples { Flakiness, SmallHistory, StdMath, builds_of, tested, untestable, untested }
 
-fn plan(builds: [Build], switch_time: Duration, current: Size? = none) -> List<Candidate> {
-  best_of_each(
-    builds,
-    belief.weigh(builds, no_background),
-    Costs { run: 1s, any_switch: switch_time },
-    current,
-  )
+fn plan(
+  builds: [Build],
+  switch_time: Duration,
+  current: Size? = none,
+  background: Background = no_background,
+) -> List<Candidate> {
+  costs = Costs { run: 1s, any_switch: switch_time }
+  best_of_each(builds, belief.weigh(builds, background), costs, current)
 }
 
 fn best(candidates: [Candidate]) -> Trial {
@@ -47,13 +48,9 @@ test "an untestable build has no trial" {
     == [0, 2]
 }
 
-test "each trial is as good as the model says, and no other batch is better" (
-  history: SmallHistory,
-  switch_seconds: u8,
-) {
-  builds = builds_of(history)
-  worlds = model.worlds(builds)
-  for candidate in plan(builds, Duration.from_seconds(switch_seconds)) {
+fn expect_modeled_trials(builds: [Build], switch_seconds: u8, background: Background) {
+  worlds = model.worlds(builds, background)
+  for candidate in plan(builds, Duration.from_seconds(switch_seconds), none, background) {
     trial = candidate.trial
     expected = model.prospect(builds, worlds, trial.build, trial.runs)
     expect trial.failure_chance.is_near(expected.failure_chance, 1e-3)
@@ -69,6 +66,21 @@ test "each trial is as good as the model says, and no other batch is better" (
   }
 }
 
+test "each trial is as good as the model says, and no other batch is better" (
+  history: SmallHistory,
+  switch_seconds: u8,
+) {
+  expect_modeled_trials(builds_of(history), switch_seconds, no_background)
+}
+
+test "that holds at any background rate" (
+  history: SmallHistory,
+  switch_seconds: u8,
+  flakiness: Flakiness,
+) with Libm = StdMath {} {
+  expect_modeled_trials(builds_of(history), switch_seconds, flakiness.background())
+}
+
 // From 1 to `most`, with each order of magnitude as likely as the next.
 fn any_scale(edit rng: Rng, most: Int) -> Int { F64(most).pow(rng.float()).to_int_clamped(1, most) }
 
@@ -81,4 +93,19 @@ test "a build that fails alike under every suspect is worth nothing, however man
   older = List.filled_by(rng.below(50_000), at => Build { is_testable: at % gap == 0 })
   broken = tested(any_scale(edit rng, 10_000) - 1, any_scale(edit rng, 10_000))
   expect plan(older + [broken], 0s).last()?.worth == 0.0
+}
+
+test "with a background rate, a build that's surely sound or surely broken is worth nothing"
+    with Libm = StdMath {} {
+  set_time_limit(120s)
+  var rng = random.new(u64(each(0..12)))
+  background = Background { per_million: any_scale(edit rng, 500_000) }
+  gap = any_scale(edit rng, 50_000)
+  between = List.filled_by(rng.below(50_000), at => Build { is_testable: at % gap == 0 })
+  runs = 1000 * any_scale(edit rng, 400_000)
+  sound = tested(runs, runs * background.per_million / 1_000_000)
+  broken = tested(any_scale(edit rng, runs / 4) - 1, runs)
+  candidates = plan([sound] + between + [broken], 0s, none, background)
+  expect candidates.first()?.worth == 0.0
+  expect candidates.last()?.worth == 0.0
 }
