@@ -1,4 +1,5 @@
 // Decides whether to name a culprit, or else which trials to recommend.
+import ./background { Background }
 import ./belief { Belief }
 import ./costs { Costs }
 import ./history { Build }
@@ -30,25 +31,29 @@ pub fn advise(
   // Suspects that no test can separate are named together.
   claim if result is :verdict(group) { suspects.is_whole(builds, belief.background, group) }
 
-  // A single pass never clears a build. Each build that's older than the verdict has never failed,
-  // and has passed twice itself or is older than one that has.
+  // A single pass never clears a build. Each build that's older than the verdict has passed twice
+  // itself, or is older than one that has.
   claim if result is :verdict(group) {
+    group.first == 0 or builds[group.first - 1].tally.passes >= 2
+  }
+
+  // Nothing is blamed for a bug that hasn't been seen with it, or for one failure that may be
+  // background.
+  claim if result is :verdict(group) and group.last < builds.size {
+    builds[group.last].tally.failures > 0
+      and if belief.background.per_million > 0 { builds[group.last].tally.failures >= 2 }
+  }
+
+  // With no background rate, a failure is never dismissed.
+  claim if result is :verdict(group) and belief.background.per_million == 0 {
     (every position in 0..group.first { builds[position].tally.failures == 0 })
-      and (group.first == 0 or builds[group.first - 1].tally.passes >= 2)
+      and if group.last >= builds.size {
+        every build in builds { build.tally.failures == 0 }
+      }
   }
 
-  // Nothing is blamed for a bug that hasn't been seen with it, and a bug that has been seen is
-  // never dismissed.
-  claim if result is :verdict(group) {
-    if group.last < builds.size {
-      builds[group.last].tally.failures > 0
-    } else {
-      every build in builds { build.tally.failures == 0 }
-    }
-  }
-
-  // A verdict never leaves out a later start that's still possible.
-  claim if result is :verdict(group) {
+  // Nor does a verdict then leave out a later start that's still possible.
+  claim if result is :verdict(group) and belief.background.per_million == 0 {
     group.last == suspects.latest_start(builds, belief.background)
   }
 
@@ -59,7 +64,8 @@ pub fn advise(
   // qualify if the chances add up to 1, but that depends on the C library.
   claim every group in suspects.groups(builds, belief.background) {
     if is_likely_enough(builds, belief, group, confidence) and leads(builds, belief, group) {
-      if lacks_results(builds, group, group.first - 1) or lacks_results(builds, group, group.last) {
+      if lacks_results(builds, belief, group, group.first - 1)
+          or lacks_results(builds, belief, group, group.last) {
         result is :confirm(_)
       } else {
         result == :verdict(group)
@@ -70,7 +76,7 @@ pub fn advise(
   // A trial only confirms an answer that's likely enough, and is on a build that lacks results.
   claim if result is :confirm(trial) {
     any group in suspects.groups(builds, belief.background) {
-      belief.chance_of(group) >= confidence and lacks_results(builds, group, trial.build)
+      belief.chance_of(group) >= confidence and lacks_results(builds, belief, group, trial.build)
     }
   }
 
@@ -103,7 +109,7 @@ pub fn advise(
     return :explore(shortlist(trials.best_of_each(builds, belief, costs, current)))
   }
 
-  build = build_to_confirm(builds, leader) else return :verdict(leader)
+  build = build_to_confirm(builds, belief.background, leader) else return :verdict(leader)
   candidates = trials.best_of_each(builds, belief, costs, current)
   chosen = candidates.first_where(it => it.trial.build == build) else panic("it's testable")
   :confirm(chosen.trial)
@@ -121,11 +127,15 @@ spec fn leads(builds: [Build], belief: Belief, group: Group) -> Bool {
   }
 }
 
-// The build is just before the group and hasn't passed twice, or ends it and hasn't failed.
-spec fn lacks_results(builds: [Build], group: Group, position: Int) -> Bool {
+// The build is just before the group and hasn't passed twice, or ends it and hasn't failed. With
+// a background rate, it has to have failed twice.
+spec fn lacks_results(builds: [Build], belief: Belief, group: Group, position: Int) -> Bool {
   0 <= position < builds.size
     and ((position == group.first - 1 and builds[position].tally.passes < 2)
-      or (position == group.last and builds[position].tally.failures == 0))
+      or (position == group.last and builds[position].tally.failures == 0)
+      or (position == group.last
+        and builds[position].tally.failures == 1
+        and belief.background.per_million > 0))
 }
 
 spec fn is_offered(candidates: [Candidate], trial: Trial) -> Bool {
@@ -134,8 +144,12 @@ spec fn is_offered(candidates: [Candidate], trial: Trial) -> Bool {
 
 // The odds alone don't name a group, since they can rest on one pass, or just on the group's size.
 // Returns a build at the group's edge that needs more results, if there is one.
-fn build_to_confirm(builds: [Build], group: Group) -> Size? {
-  if group.last < builds.size and builds[group.last].tally.failures == 0 { return group.last }
+fn build_to_confirm(builds: [Build], background: Background, group: Group) -> Size? {
+  failures_to_blame = if background.is_zero() { 1 } else { 2 }
+  if group.last < builds.size and builds[group.last].tally.failures < failures_to_blame {
+    return group.last
+  }
+
   if group.first > 0 and builds[group.first - 1].tally.passes < passes_to_clear {
     return group.first - 1
   }

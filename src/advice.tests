@@ -2,7 +2,7 @@ import ./background { no_background }
 import ./costs { Route }
 import ./libm { Libm }
 import ./model
-import ./samples { SmallHistory, StdMath, builds_of, tested, untestable, untested }
+import ./samples { Flakiness, SmallHistory, StdMath, builds_of, tested, untestable, untested }
 
 const some_costs = Costs { run: 1s, any_switch: 10s }
 
@@ -67,6 +67,40 @@ test "no build is blamed for a bug that has never been seen" {
   expect advice_for([untested, tested(1000, 0)]) == verdict(2, 2)
 }
 
+fn flaky_advice(builds: [Build]) -> Advice {
+  advise(builds, belief.weigh(builds, Flakiness.slight.background()), some_costs, none, 0.95)
+}
+
+test "with a background rate, a stray failure on an old build doesn't take the blame" {
+  builds = [tested(999, 1), tested(100, 0), tested(10, 10)]
+  expect advice_for(builds) == verdict(0, 0)
+  expect flaky_advice(builds) == verdict(2, 2)
+}
+
+test "with a background rate, the newest build that's blamed has to have failed twice itself" {
+  expect flaky_advice([tested(50, 0), tested(0, 1), tested(0, 50)])
+    is :confirm(Trial { build: 1, .. })
+  expect flaky_advice([tested(50, 0), tested(0, 2), tested(0, 50)]) == verdict(1, 1)
+
+  lost = Build { ..tested(0, 50), is_testable: false }
+  expect flaky_advice([tested(50, 0), lost, tested(0, 1)]) is :confirm(Trial { build: 2, .. })
+  expect flaky_advice([tested(50, 0), lost, tested(0, 2)]) == verdict(1, 2)
+}
+
+test "with a background rate, the failures are asked for first, and then the two passes" {
+  expect flaky_advice([tested(1, 0), tested(0, 1), tested(0, 1000)])
+    is :confirm(Trial { build: 1, .. })
+  expect flaky_advice([tested(1, 0), tested(0, 2), tested(0, 1000)])
+    is :confirm(Trial { build: 0, .. })
+  expect flaky_advice([tested(2, 0), tested(0, 2), tested(0, 1000)]) == verdict(1, 1)
+}
+
+test "a verdict that allows that no build has the bug needs no failures, and may have some" {
+  expect flaky_advice([untested, tested(100_000, each(0, 1, 100))]) == verdict(2, 2)
+  lost = Build { ..tested(0, each(0, 1, 100)), is_testable: false }
+  expect flaky_advice([tested(100_000, 0), lost]) == verdict(1, 2)
+}
+
 test "the advice follows the model's odds, and lists the best trial first" (history: SmallHistory) {
   builds = builds_of(history)
   match advice_for(builds) {
@@ -105,15 +139,16 @@ test "a tie goes to the older build, and a build that's worth just half isn't sh
   expect shown([0.0, 0.0]) == [0]
 }
 
-test "whatever is in place and whatever a switch costs, the trials are the model's best" (
+fn expect_best_at_any_cost(
   history: SmallHistory,
   special_build: u8,
   special_seconds: u8,
-) with Libm = StdMath {} {
+  background: Background,
+) {
   // The untested builds keep most hunts open, even if the history begins with a failure.
   builds = [untested, untested] + builds_of(history)
-  odds = belief.weigh(builds, no_background)
-  prospects = model.every_prospect(builds, model.worlds(builds))
+  odds = belief.weigh(builds, background)
+  prospects = model.every_prospect(builds, model.worlds(builds, background))
 
   // One build has a switching time of its own. The position past the newest build stands for none.
   special = Int(special_build) % builds.size
@@ -132,6 +167,23 @@ test "whatever is in place and whatever a switch costs, the trials are the model
       }
     }
   }
+}
+
+test "whatever is in place and whatever a switch costs, the trials are the model's best" (
+  history: SmallHistory,
+  special_build: u8,
+  special_seconds: u8,
+) with Libm = StdMath {} {
+  expect_best_at_any_cost(history, special_build, special_seconds, no_background)
+}
+
+test "they're the model's best at any background rate" (
+  history: SmallHistory,
+  special_build: u8,
+  special_seconds: u8,
+  flakiness: Flakiness,
+) with Libm = StdMath {} {
+  expect_best_at_any_cost(history, special_build, special_seconds, flakiness.background())
 }
 
 test "a trial that confirms an answer is its build's best batch, and pays only its own switch"
