@@ -57,6 +57,9 @@ pub proof fn order_of_entry_is_ignored(a: [Entry], b: [Entry], build_count: Size
 
 // All the results on these builds.
 pub fn total(builds: [Build]) -> Tally {
+  claim result.failures == builds.sum(build => build.tally.failures)
+  claim result.runs() == builds.sum(build => build.tally.runs())
+
   Tally {
     passes: builds.sum(build => build.tally.passes),
     failures: builds.sum(build => build.tally.failures),

@@ -3,7 +3,7 @@ import printf
 import unicode
 import ./advice { Advice }
 import ./belief { Belief }
-import ./history
+import ./history { Tally }
 import ./hunt { Hunt }
 import ./suspects { Group }
 import ./trials { Trial }
@@ -20,6 +20,12 @@ pub fn render(hunt: Hunt, belief: Belief, advice: Advice) -> Text {
     )
   }
 
+  // A verdict never hides a failure on a build that it clears. Its last line counts all of them.
+  claim if advice is :verdict(group)
+      and any position in 0..group.first { hunt.builds[position].tally.failures > 0 } {
+    result.ends_with(background_line(history.total(hunt.builds[..group.first])))
+  }
+
   body = match advice {
     :verdict(group) => verdict(hunt, belief, group)
     :confirm(trial) => next_trial(hunt, trial)
@@ -29,7 +35,15 @@ pub fn render(hunt: Hunt, belief: Belief, advice: Advice) -> Text {
       "{next_trial(hunt, best[0])}\n{trial_table(hunt, best)}\n{suspect_table(hunt, belief)}"
   }
 
-  "{body}\n{rate_line(hunt, belief)}"
+  text = "{body}\n{rate_line(hunt, belief)}"
+  :verdict(group) = advice else return text
+  cleared = history.total(hunt.builds[..group.first])
+  if cleared.failures > 0 { text + background_line(cleared) } else { text }
+}
+
+fn background_line(cleared: Tally) -> Text {
+  "Put down to the background: {cleared.failures.with_noun("failure")}"
+    + " in {cleared.runs().with_commas()} runs of cleared builds.\n"
 }
 
 spec fn asks_for(text: Str, hunt: Hunt, trial: Trial) -> Bool {
@@ -87,8 +101,8 @@ fn trial_table(hunt: Hunt, best: [Trial]) -> Text {
 }
 
 fn suspect_table(hunt: Hunt, belief: Belief) -> Text {
-  ranked =
-    suspects.groups(hunt.builds, belief.background).sorted_by(group => -belief.chance_of(group))
+  ranked = suspects.groups(hunt.builds, belief.background)
+    .sorted_by(group => -comparable(belief, belief.chance_of(group)))
   var rows = List<List<Text>>()
   for group in ranked.first_items(max_groups_shown) {
     rows.push(["", percent(belief.chance_of(group)), describe_group(hunt, group)])
@@ -109,12 +123,26 @@ fn rate_line(hunt: Hunt, belief: Belief) -> Text {
     return "No failure has been recorded, so the bug may just be rare.\n"
   }
 
-  rate = belief.failure_rate()
-  if rate >= 0.5 {
-    return "A broken build fails about {(rate * 100.0).to_fixed(0)}% of its runs.\n"
+  if belief.starts.get(hunt.builds.size) is some(no_bug)
+      and comparable(belief, no_bug.chance) > 0.5 {
+    return "The failures so far may all be background.\n"
   }
 
-  "A broken build fails about 1 run in {(1.0 / rate).to_fixed(0)}.\n"
+  rate = belief.failure_rate()
+  ending = if belief.background.is_zero() { "" } else { ", counting the background" }
+  if rate >= 0.5 {
+    return "A broken build fails about {(rate * 100.0).to_fixed(0)}% of its runs{ending}.\n"
+  }
+
+  "A broken build fails about 1 run in {(1.0 / rate).to_fixed(0)}{ending}.\n"
+}
+
+// With a background rate, chances that are really equal come from different grids, and differ in
+// their last digits. This keeps about twelve digits, so that a tie is still a tie.
+fn comparable(belief: Belief, chance: F64) -> F64 {
+  if belief.background.is_zero() { return chance }
+  (fraction, exponent) = chance.frexp()
+  fraction.ldexp(40).round().ldexp(exponent - 40)
 }
 
 fn describe_group(hunt: Hunt, group: Group) -> Text {

@@ -1,4 +1,4 @@
-import ./background { no_background }
+import ./background { Background, no_background }
 import ./hunt
 
 fn hunt_with(lines: Str) -> Hunt { hunt.parse("run 1s\nswitch 1s\nbuild a\nbuild b\n{lines}") }
@@ -30,6 +30,46 @@ test rate_after {
   1, 0     => "A broken build fails about 60% of its runs.\n"
   1, 2999  => "A broken build fails about 1 run in 2001.\n"
   1000, 0  => "A broken build fails about 100% of its runs.\n"
+}
+
+fn flaky_rate(percent: Int, lines: Str) -> Text {
+  input = hunt_with(lines)
+  rate_line(input, belief.weigh(input.builds, Background { per_million: percent * 10_000 })).trim()
+}
+
+// In the last case, "no build has the bug" is only over 50% together with b.
+test flaky_rate {
+  2, "pass b 1000"                   => "No failure has been recorded, so the bug may just be rare."
+  2, "pass b 49\nfail b"             => "The failures so far may all be background."
+  2, "pass b 784\nfail b 216"        => "A broken build fails about 1 run in 5, counting the background."
+  50, "fail b"                       => "A broken build fails about 70% of its runs, counting the background."
+  10, "untestable b\nfail a\npass a" => "A broken build fails about 1 run in 2, counting the background."
+}
+
+test "equal chances are listed older first, though rounding tells them apart" {
+  // One failure of the newest build makes each build exactly as likely as that none has the bug.
+  (percent, count) = each((25, 2), (10, 4), (4, 9), (1, 34))
+  more = List.filled_by(count - 2, at => "build c{at}\n").join("")
+  input = hunt.parse("run 1s\nswitch 1s\nbuild a\n{more}build z\nfail z")
+  odds = belief.weigh(input.builds, Background { per_million: percent * 10_000 })
+  for start, row in suspect_table(input, odds).lines()[1..].first_items(5) {
+    expect row.ends_with("%  {start_name(input, start)}")
+  }
+}
+
+// The lines that a verdict on these starts has after the one about the rate.
+fn after_rate(lines: Str, first: Size, last: Size) -> Text {
+  input = hunt_with(lines)
+  odds = belief.weigh(input.builds, Background { per_million: 20_000 })
+  sections = render(input, odds, :verdict(Group { first, last })).split_text("\n\n")
+  sections[1].lines()[1..].join("\n")
+}
+
+test after_rate {
+  "pass a 9\nfail b 5", 1, 1                => ""
+  "fail a 9\nfail b 5", 0, 0                => ""
+  "pass a 9\nfail a\nfail b 5", 1, 2        => "Put down to the background: 1 failure in 10 runs of cleared builds."
+  "fail a 1000\npass b 49000\nfail b", 2, 2 => "Put down to the background: 1,001 failures in 50,001 runs of cleared builds."
 }
 
 test "the suspects that aren't listed are counted one by one, even inside a group" {
