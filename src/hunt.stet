@@ -3,12 +3,13 @@
 part hunt_meaning
 
 import time
+import ./background { Background, PerMillion, no_background }
 import ./costs { Costs, Route, RunTime, SwitchTime }
 import ./history { Build, Entry, Tally }
 
 pub data Label { name: Text, description: Text }
 
-pub data Hunt { labels: List<Label>, builds: List<Build>, costs: Costs }
+pub data Hunt { labels: List<Label>, builds: List<Build>, costs: Costs, background: Background }
   where labels.size == builds.size and builds.size > 0
 
 pub fn Hunt.find_build(self, name: Str) -> Size? { @labels.find_where(label => label.name == name) }
@@ -29,6 +30,7 @@ type Draft {
   run: RunTime? = none,
   any_switch: SwitchTime? = none,
   switches: Map<Route, SwitchTime> = Map(),
+  background: Background? = none,
 }
   // Each name leads to its own build.
   claim every position, label in @labels { @positions.get(label.name) == position }
@@ -62,6 +64,14 @@ pub fn parse(text: Str) -> Hunt {
     }
   }
 
+  // The background rate is the one that a line gives, or 0% if none does.
+  claim if succeeds {
+    (result.background.per_million == 0 or has_background(text.lines(), result.background))
+      and every rate: Background {
+        if has_background(text.lines(), rate) { result.background == rate }
+      }
+  }
+
   lines = text.lines()
   var draft = Draft {}
 
@@ -84,6 +94,10 @@ pub fn parse(text: Str) -> Hunt {
 
     invariant every task: Task, length: Duration {
       (draft.time_of(task) == length) == is_timed(lines[..index], draft.labels, task, length)
+    }
+
+    invariant every rate: Background {
+      (draft.background == rate) == has_background(lines[..index], rate)
     }
 
     draft.read_fact(words_of(line)) catch e { fail e.at(index) }
@@ -140,6 +154,12 @@ fn Draft.read_fact(edit self, words: [Str]) {
     }
   }
 
+  claim if succeeds {
+    every rate: Background {
+      (@background == rate) == (old @background == rate or gives_background(words, rate))
+    }
+  }
+
   match words {
     [] | ["build", _, ..] => {}
     ["untestable", _, ..] => for name in words[1..] { @untestable.add(@position(name)) }
@@ -152,6 +172,8 @@ fn Draft.read_fact(edit self, words: [Str]) {
     ["switch", to, length] => @set_switch(Route { from: none, to: @position(to) }, length)
     ["switch", from, to, length] =>
       @set_switch(Route { from: @position(from), to: @position(to) }, length)
+    ["background", value] => @set_background(value)
+    ["background", _, _, ..] => fail bad_background(words[1..].join(" "))
     else => fail BadLine { message: "expected {usage(words[0])}" }
   }
 }
@@ -163,7 +185,8 @@ table usage(keyword: Str) -> Str {
   "fail"       => "fail BUILD [COUNT]"
   "run"        => "run TIME"
   "switch"     => "switch [[FROM] TO] TIME"
-  else         => "build, untestable, pass, fail, run or switch"
+  "background" => "background PERCENT%"
+  else         => "build, untestable, pass, fail, run, switch or background"
 }
 
 fn Draft.position(self, name: Str) -> Size {
@@ -208,6 +231,27 @@ fn Draft.set_switch(edit self, route: Route, length: Str) {
   @switches[route] = parse_time(length)
 }
 
+fn Draft.set_background(edit self, value: Str) {
+  rate = parse_background(value) else fail bad_background(value)
+  if @background is not none {
+    fail BadLine { message: "the background rate is already given" }
+  }
+
+  @background = rate
+}
+
+fn bad_background(value: Str) -> BadLine {
+  BadLine { message: "{value} isn't a rate from 0% to 50% with up to four decimals, such as 2.5%" }
+}
+
+fn parse_background(word: Str) -> Background? {
+  (whole, fraction) = (try word.strip_suffix("%")).cut('.')
+  decimals = fraction else "0"
+  if whole.is_empty() or not (1 <= decimals.size <= 4) { return none }
+  per_million = try "{whole}{decimals.pad_end(4, '0')}".parse_digits(10)
+  Background { per_million: try PerMillion.of(per_million) }
+}
+
 fn parse_count(word: Str) -> Size {
   if word.parse_digits(10) is some(count) and count <= history.max_runs { return count }
   fail BadLine { message: "{word} isn't a count from 0 to {history.max_runs.with_commas()}" }
@@ -228,7 +272,12 @@ fn Draft.finish(take self) -> Hunt {
     builds.push(Build { is_testable: not @untestable.has(position), tally })
   }
 
-  Hunt { labels: @labels, builds, costs: Costs { run, any_switch, switches: @switches } }
+  Hunt {
+    labels: @labels,
+    builds,
+    costs: Costs { run, any_switch, switches: @switches },
+    background: @background else no_background,
+  }
 }
 
 fn missing(form: Str) -> Invalid {

@@ -5,6 +5,7 @@ const sample = """
   switch 5m
   switch b 1h30m
   switch a b 0s
+  background 2.5%
 
   build a Fix   bug #12
   build b
@@ -29,6 +30,7 @@ test "every kind of line is read" {
   expected.switches[Route { from: none, to: 1 }] = 90m
   expected.switches[Route { from: 0, to: 1 }] = 0s
   expect hunt.costs == expected
+  expect hunt.background.per_million == 25_000
   expect hunt.find_build("c") == 2
   expect hunt.find_build("d") is none
 }
@@ -76,7 +78,7 @@ test problem_after_builds {
   "fail"                         => "3: expected fail BUILD [COUNT]"
   "run 1m 30s"                   => "3: expected run TIME"
   "switch"                       => "3: expected switch [[FROM] TO] TIME"
-  "passed a"                     => "3: expected build, untestable, pass, fail, run or switch"
+  "passed a"                     => "3: expected build, untestable, pass, fail, run, switch or background"
   "pass a 1 2"                   => "3: expected pass BUILD [COUNT]"
   "\n# note\nfail c"             => "5: there's no build named c"
   "untestable a c"               => "3: there's no build named c"
@@ -90,6 +92,51 @@ test problem_after_builds {
   "switch 1s\nswitch 2s"         => "4: the time of a switch is already given"
   "switch a b 1s\nswitch a b 2s" => "4: the time of this switch is already given"
   "switch a a 1s"                => "3: a switch needs two different builds"
+  "background"                   => "3: expected background PERCENT%"
+  "background 0.02"              => "3: 0.02 isn't a rate from 0% to 50% with up to four decimals, such as 2.5%"
+  "background 2 %"               => "3: 2 % isn't a rate from 0% to 50% with up to four decimals, such as 2.5%"
+  "background 0%\nbackground 0%" => "4: the background rate is already given"
 }
 
 expect parse("run 1s\nswitch 1s") fails Invalid { line_number: none, .. }
+
+expect parse("build a\nrun 1s\nswitch 1s") == parse("build a\nrun 1s\nswitch 1s\nbackground 0%")
+
+fn per_million(word: Str) -> Int? { Int((try parse_background(word)).per_million) }
+
+test per_million {
+  "0%"                         => 0
+  "0.0000%"                    => 0
+  "0.0001%"                    => 1
+  "0.05%"                      => 500
+  "2%"                         => 20_000
+  "12.345%"                    => 123_450
+  "50%"                        => 500_000
+  "50.0000%"                   => 500_000
+  "00000000000000000000002.5%" => 25_000
+}
+
+test "any other background rate is refused" {
+  word = each(
+    "2",
+    "%",
+    ".5%",
+    "2.%",
+    "2.00000%",
+    "50.0001%",
+    "51%",
+    "-0%",
+    "+2%",
+    "1e1%",
+    "2,5%",
+    "2%%",
+    "1.2.3%",
+    "1.-2%",
+    "1_0%",
+    "nan%",
+    "٢%",
+    "1.é%",
+    "18446744073709551618%",
+  )
+  expect parse_background(word) is none
+}

@@ -80,6 +80,14 @@ spec fn Draft.time_of(self, task: Task) -> Duration? {
   }
 }
 
+spec fn has_background(lines: [Str], rate: Background) -> Bool {
+  lines.any(line => gives_background(words_of(line), rate))
+}
+
+spec fn gives_background(words: [Str], rate: Background) -> Bool {
+  words is ["background", value] and parse_background(value) == rate
+}
+
 // Only the order of the `build` lines matters. The advice is worked out from the Hunt alone.
 pub proof fn order_of_lines_is_ignored(a: Str, b: Str) {
   require is_permutation(a.lines(), b.lines())
@@ -95,6 +103,11 @@ pub proof fn order_of_lines_is_ignored(a: Str, b: Str) {
     }
 
     prove first.builds == second.builds
+    prove first.background == second.background by {
+      same_background(a.lines(), b.lines(), first.background)
+      same_background(a.lines(), b.lines(), second.background)
+    }
+
     prove every task: Task { time_in(first.costs, task) == time_in(second.costs, task) } by {
       if time_in(first.costs, task) is some(length) {
         same_times(a.lines(), b.lines(), first.labels, task, length)
@@ -123,4 +136,10 @@ proof fn same_times(a: [Str], b: [Str], labels: [Label], task: Task, length: Dur
   require is_permutation(a, b)
 
   claim is_timed(a, labels, task, length) == is_timed(b, labels, task, length)
+}
+
+proof fn same_background(a: [Str], b: [Str], rate: Background) {
+  require is_permutation(a, b)
+
+  claim has_background(a, rate) == has_background(b, rate)
 }

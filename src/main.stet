@@ -5,7 +5,6 @@ import cli
 import io
 import system
 import ./advice
-import ./background { no_background }
 import ./belief
 import ./hunt { Hunt }
 import ./report
@@ -18,6 +17,7 @@ type Confidence = F64 where 50.0 < it <= 99.9999, "has to be above 50 and at mos
 // FILE, or standard input, has lines like these:
 //   run TIME                  how long one test takes, such as 30s
 //   switch [[FROM] TO] TIME   how long it takes to change builds
+//   background PERCENT%       how often the test failed before the bug, such as 2%
 //   build NAME [DESCRIPTION]  one line for each build, oldest first
 //   untestable BUILD...
 //   pass BUILD [COUNT]
@@ -63,8 +63,9 @@ fn run(options: Options) {
     last hunt.parse returned parsed
       and identical(builds, parsed.builds)
       and identical(costs, parsed.costs)
-      and last belief.weigh(weighed, _) returned weights
+      and last belief.weigh(weighed, background) returned weights
       and identical(weighed, builds)
+      and background == parsed.background
       and identical(weights, chances)
       and identical(confidence, options.confidence / 100.0)
       and if options.current is some(name) {
@@ -90,7 +91,7 @@ fn run(options: Options) {
 
   input = read_hunt(options.file)
   current = find_current(input, options.current)
-  odds = belief.weigh(input.builds, no_background)
+  odds = belief.weigh(input.builds, input.background)
   answer = advice.advise(input.builds, odds, input.costs, current, options.confidence / 100.0)
   io.with_stdout(print => print(report.render(input, odds, answer))) catch e {
     fail Failure { exit_code: 3, message: "the output is incomplete: {e.text()}" }

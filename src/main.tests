@@ -306,6 +306,140 @@ test "an untestable build has no row, even if it's in place" with scenarios {
   expect_advice(eight_builds("untestable b4"), "--current b4", expected)
 }
 
+fn flaky_hunt(count: Size, background: Str, results: Str) -> Text {
+  numbered_builds(count) + "run 30s\nswitch 5m\nbackground {background}\n{results}"
+}
+
+test "a stray failure on an old build leaves the later ones suspect" with scenarios {
+  expected = """
+    Next: test b3 up to 10 times, and stop if it fails.
+
+    Best trials for the time:
+      build  runs  time  may fail  bits gained
+      b3       10  8.1m     56.4%        0.490
+      b4       10  7.4m     75.4%        0.401
+      b2        5  7.2m     27.3%        0.322
+
+    Suspects:
+      24.9%  b2
+      24.9%  b3
+      24.9%  b4
+      24.9%  b5
+       0.2%  b0 (or earlier)
+       0.2%  (2 others)
+
+    A broken build fails about 1 run in 3, counting the background.
+
+    """
+  results = "pass b1 39\npass b5 14\nfail b1 1\nfail b5 6"
+  expect_advice(flaky_hunt(6, "2%", results), "", expected)
+}
+
+test "a verdict counts the failures on the builds that it clears" with scenarios {
+  expected = """
+    Likely culprit (>99.9%): b4
+
+    A broken build fails about 1 run in 3, counting the background.
+    Put down to the background: 3 failures in 100 runs of cleared builds.
+
+    """
+  results = "pass b1 39\npass b3 58\npass b4 21\npass b5 14\n"
+    + "fail b1 1\nfail b3 2\nfail b4 9\nfail b5 6"
+  expect_advice(flaky_hunt(6, "2%", results), "", expected)
+}
+
+test "a failure may just be background" with scenarios {
+  expected = """
+    Next: test b3 up to 5 times, and stop if it fails.
+
+    Best trials for the time:
+      build  runs  time  may fail  bits gained
+      b3        5  2.2m     24.1%        0.004
+
+    Suspects:
+      82.4%  (no build has the bug)
+       4.4%  b0 (or earlier)
+       4.4%  b1
+       4.4%  b2
+       4.4%  b3
+
+    The failures so far may all be background.
+
+    """
+  results = "pass b3 29\nfail b3 1"
+  expect_advice(flaky_hunt(4, "5%", results), "--current b3", expected)
+}
+
+test "a likely culprit that has failed once is asked for a second failure" with scenarios {
+  expected = """
+    Next: test b2 up to 20 times, and stop if it fails.
+    One answer is likely enough, but it can't be named without more results from this build.
+
+    Best trials for the time:
+      build  runs  time  may fail  bits gained
+      b2       20  1.4m     96.5%        0.201
+
+    Suspects:
+      96.1%  b2
+       3.9%  b3
+      <0.1%  b0 (or earlier)
+      <0.1%  b1
+      <0.1%  (no build has the bug)
+
+    A broken build fails about 1 run in 2, counting the background.
+
+    """
+  results = "pass b1 40\npass b2 2\npass b3 10\nfail b2 1\nfail b3 10"
+  expect_advice(flaky_hunt(4, "0.5%", results), "--current b2", expected)
+}
+
+test "the failures of a cleared build are counted even if it's untestable" with scenarios {
+  expected = """
+    Likely one of these (>99.9%), which no available test can separate:
+      50.0%  b2
+      50.0%  b3
+
+    A broken build fails about 1 run in 3, counting the background.
+    Put down to the background: 1 failure in 1,230 runs of cleared builds.
+
+    """
+  results = "untestable b0\nuntestable b2\npass b0 1199\npass b1 30\npass b3 6\npass b4 12\n"
+    + "fail b0 1\nfail b3 4\nfail b4 8"
+  expect_advice(flaky_hunt(5, "0.1%", results), "", expected)
+}
+
+test "a verdict that no build has the bug counts every failure" with scenarios {
+  expected = """
+    Likely no build has the bug (94.9%).
+
+    The failures so far may all be background.
+    Put down to the background: 90 failures in 2,000 runs of cleared builds.
+
+    """
+  results = "pass b2 1910\nfail b2 90"
+  expect_advice(flaky_hunt(3, "5%", results), "--confidence 90", expected)
+}
+
+test "a background rate of 0% changes nothing" with scenarios {
+  expected = """
+    Next: test b0 up to 20 times, and stop if it fails.
+
+    Best trials for the time:
+      build  runs   time  may fail  bits gained
+      b0       20  11.9m     45.7%        0.782
+
+    Suspects:
+      50.0%  b0 (or earlier)
+      50.0%  b1
+
+    A broken build fails about 1 run in 8.
+
+    """
+  results = "pass b1 39\npass b3 58\npass b4 21\npass b5 14\n"
+    + "fail b1 1\nfail b3 2\nfail b4 9\nfail b5 6"
+  expect_advice(flaky_hunt(6, "0%", results), "", expected)
+}
+
 type BuildNumber = Int where 101 <= it <= 108
 data Run { build: BuildNumber, passes: u8, has_failed: Bool }
 
@@ -381,6 +515,10 @@ test "mistakes are reported with their exit codes" with scenarios {
   with_tool(() => {
     expect run_command("", input: builds + "pass r9")
       == refusal(1, "line 12: there's no build named r9")
+    expect run_command("", input: flaky_hunt(2, "0.02", "fail b1")) == refusal(
+      1,
+      "line 5: 0.02 isn't a rate from 0% to 50% with up to four decimals, such as 2.5%",
+    )
     expect run_command("", input: "") == refusal(1, "there has to be a line of the form build NAME")
     scenarios.write_file("latin1", [0xe9])
     expect run_command("latin1") == refusal(1, "the input isn't UTF-8")
