@@ -464,20 +464,32 @@ test "the same results give the same advice in any order, however they're split 
 test "the advice is the same wherever the other lines stand among the builds" (seed: u64)
     with scenarios, Libm = StdMath {} {
   var rng = random.new(seed)
-  small = random_hunts.draw(edit rng)
-  one = small.file(edit rng)
-  another = small.file(edit rng)
+  plain = random_hunts.draw(edit rng)
+  flaky = random_hunts.draw_flaky(edit rng)
   with_tool(() => {
-    outcome = run_command(small.options(), input: one)
-    expect outcome.exit_code == 0
-    expect run_command(small.options(), input: another) == outcome
+    for small in [plain, flaky] {
+      outcome = run_command(small.options(), input: small.file(edit rng))
+      expect outcome.exit_code == 0
+      expect run_command(small.options(), input: small.file(edit rng)) == outcome
+    }
+  })
+}
+
+test "a background rate of 0% gives the same advice as none" (seed: u64)
+    with scenarios, Libm = StdMath {} {
+  var rng = random.new(seed)
+  small = random_hunts.draw(edit rng)
+  input = small.file(edit rng)
+  with_tool(() => {
+    expect run_command(small.options(), input: "background 0%\n{input}")
+      == run_command(small.options(), input: input)
   })
 }
 
 // Runs the command on a random hunt, and returns the kind of answer that it gave.
-fn try_random_hunt(seed: u64) -> Answer {
+fn try_random_hunt(seed: u64, is_flaky: Bool = false) -> Answer {
   var rng = random.new(seed)
-  small = random_hunts.draw(edit rng)
+  small = if is_flaky { random_hunts.draw_flaky(edit rng) } else { random_hunts.draw(edit rng) }
   outcome = run_command(small.options(), input: small.file(edit rng))
   expect outcome.exit_code == 0 and outcome.stderr == ""
   printed.expect_as_modeled(small, outcome.stdout)
@@ -493,6 +505,20 @@ test "that holds for a fixed set of hunts, with many of each kind of answer"
   set_time_limit(120s)
   with_tool(() => {
     answers = List.filled_by(300, seed => try_random_hunt(u64(seed)))
+    for kind in Answer.all { expect answers.count(answer => answer == kind) >= 30 }
+  })
+}
+
+test "with a background rate, every name and figure is the model's too" (seed: u64)
+    with scenarios, Libm = StdMath {} {
+  with_tool(() => { _ = try_random_hunt(seed, is_flaky: true) })
+}
+
+test "that holds for a fixed set of flaky hunts, with many of each kind of answer"
+    with scenarios, Libm = StdMath {} {
+  set_time_limit(120s)
+  with_tool(() => {
+    answers = List.filled_by(400, seed => try_random_hunt(u64(seed), is_flaky: true))
     for kind in Answer.all { expect answers.count(answer => answer == kind) >= 30 }
   })
 }

@@ -14,22 +14,24 @@ data Suspects { starts: List<Int>, chance: F64 }
 const model_error = 2e-4
 
 pub fn expect_as_modeled(hunt: SmallHunt, output: Str) -> Answer {
-  worlds = model.worlds(hunt.builds)
+  worlds = model.worlds(hunt.builds, hunt.background)
   groups = groups_of(hunt.builds, worlds)
   leader = groups.max_by(group => group.chance) else panic("some start is possible")
-  lacking = build_without_results(hunt.builds, leader)
+  lacking = build_without_results(hunt, leader)
   sections = output.split_text("\n\n").map(section => section.lines())
-  expect_rate(hunt.builds, worlds, sections[sections.size - 1])
+  ending = sections[sections.size - 1]
+  expect_rate(hunt, worlds, ending[0])
 
   if output.starts_with("Likely") {
     expect sections.size == 2
     expect leader.chance > hunt.confidence / 100.0 - model_error
     expect groups.size == 1 or lacking is none
     expect_verdict(hunt, worlds, leader, groups.size == 1, sections[0])
+    expect ending[1..].join("\n") == put_down(hunt.builds[..leader.starts[0]])
     return :verdict
   }
 
-  expect sections.size == 4 and groups.size > 1
+  expect sections.size == 4 and ending.size == 1 and groups.size > 1
   expect_suspects(hunt, groups, sections[2])
   rows = read_trials(hunt, worlds, sections[1])
   expect sections[0][0] == next_line(rows[0])
@@ -61,10 +63,13 @@ fn chance_of(worlds: [World], starts: [Int]) -> F64 {
   worlds.sum(world => if starts.has(world.start) { world.chance } else { 0.0 })
 }
 
-// A group needs a failure of its own, and then two passes just before it.
-fn build_without_results(builds: [Build], group: Suspects) -> Int? {
+// A group needs a failure of its own, or two with a background rate, and then two passes just
+// before it.
+fn build_without_results(hunt: SmallHunt, group: Suspects) -> Int? {
+  builds = hunt.builds
   newest = group.starts[group.starts.size - 1]
   if builds.get(newest)?.tally.failures == 0 { return newest }
+  if builds.get(newest)?.tally.failures == 1 and hunt.background.per_million > 0 { return newest }
   before = group.starts[0] - 1
   if builds.get(before) is some(build) and build.tally.passes < 2 { before } else { none }
 }
@@ -152,20 +157,35 @@ fn next_line(trial: Trial) -> Text {
   "Next: test {names[trial.build]} up to {trial.runs} times, and stop if it fails."
 }
 
-fn expect_rate(builds: [Build], worlds: [World], lines: [Str]) {
-  [line] = lines else panic("the rate takes one line")
-  if builds.all(build => build.tally.failures == 0) {
+fn put_down(cleared: [Build]) -> Text {
+  failures = cleared.sum(build => build.tally.failures)
+  if failures == 0 { return "" }
+  runs = failures + cleared.sum(build => build.tally.passes)
+  count = if failures == 1 { "1 failure" } else { "{failures} failures" }
+  "Put down to the background: {count} in {runs.with_commas()} runs of cleared builds."
+}
+
+fn expect_rate(hunt: SmallHunt, worlds: [World], line: Str) {
+  if hunt.builds.all(build => build.tally.failures == 0) {
     expect line == "No failure has been recorded, so the bug may just be rare."
     return
   }
 
-  rate = worlds.sum(world => world.chance * world.rate)
+  no_bug = chance_of(worlds, [hunt.builds.size])
+  if line == "The failures so far may all be background." {
+    expect no_bug > 0.5 - model_error
+    return
+  }
+
+  expect no_bug < 0.5 + model_error
+  rate = model.broken_rate(hunt.builds, worlds)
+  ending = if hunt.background.per_million > 0 { ", counting the background." } else { "." }
   words = line.strip_prefix("A broken build fails about ") else panic("not a rate: {line}")
-  if words.strip_suffix("% of its runs.") is some(share) {
+  if words.strip_suffix("% of its runs{ending}") is some(share) {
     expect rate > 0.5 - model_error
     expect number(share).is_near(rate * 100.0, 0.5 + model_error * 100.0)
   } else {
-    runs = words.strip_prefix("1 run in ")?.strip_suffix(".") else panic("not a rate: {line}")
+    runs = words.strip_prefix("1 run in ")?.strip_suffix(ending) else panic("not a rate: {line}")
     expect rate < 0.5 + model_error
     expect number(runs).is_near(1.0 / rate, 0.5 + 1e-3 / rate)
   }

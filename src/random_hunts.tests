@@ -1,5 +1,6 @@
 // Random hunts that are small enough for the slow model, and the many ways to write one in a file.
 import random { Rng }
+import ./background { Background, no_background }
 import ./history { Build, Tally }
 
 // The names aren't sorted, and some differ only by their case or their ending.
@@ -16,6 +17,7 @@ pub data SmallHunt {
   switches_between: Map<(Int, Int), Int>,
   current: Int?,
   confidence: F64,
+  background: Background = no_background,
 }
 
 fn pick(edit rng: Rng, choices: [Int]) -> Int { choices[rng.below(choices.size)] }
@@ -56,6 +58,21 @@ pub fn draw(edit rng: Rng) -> SmallHunt {
   }
 }
 
+// This has a background rate, and stray failures on any build.
+pub fn draw_flaky(edit rng: Rng) -> SmallHunt {
+  var hunt = draw(edit rng)
+  per_million = pick(edit rng, [100, 1000, 5001, 20_000, 100_000, 500_000])
+  hunt.background = Background { per_million }
+  for edit build in hunt.builds {
+    if rng.below(5) == 0 {
+      build.tally.failures += pick(edit rng, [1, 1, 2])
+      build.tally.passes += rng.below(60)
+    }
+  }
+
+  hunt
+}
+
 pub fn SmallHunt.options(self) -> Text {
   current = if @current is some(build) { " --current {names[build]}" } else { "" }
   "--confidence {@confidence}{current}"
@@ -69,6 +86,11 @@ pub fn description(build: Int) -> Text {
 // Writes the lines in a random order, apart from keeping the builds in theirs.
 pub fn SmallHunt.file(self, edit rng: Rng) -> Text {
   var lines = @time_lines() + @untestable_lines(edit rng) + ["", "# fail {names[0]}"]
+  rate = @background.per_million
+  if rate > 0 {
+    lines.push("background {rate / 10_000}.{(rate % 10_000).zero_pad(4)}%")
+  }
+
   for position, build in @builds {
     lines.append(result_lines("pass {names[position]}", build.tally.passes, edit rng))
     lines.append(result_lines("fail {names[position]}", build.tally.failures, edit rng))
