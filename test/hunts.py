@@ -10,13 +10,15 @@ HUNTS = 40
 MAX_ROUNDS = 300
 
 
-def hunt(rng, rate, run_seconds, switch_seconds):
+def hunt(rng, rate, background, run_seconds, switch_seconds):
     """Returns whether the verdict was right, the rounds of advice, and the seconds of testing."""
     culprit = rng.randrange(BUILDS)
     untestable = set(rng.sample(range(BUILDS - 1), 8))
     lines = [f"run {run_seconds}s", f"switch {switch_seconds}s"]
     lines += [f"build b{build}" for build in range(BUILDS)]
     lines += [f"untestable b{build}" for build in sorted(untestable)]
+    if background:
+        lines.append(f"background {background:.4%}")
     current, seconds = None, 0
     for rounds in range(MAX_ROUNDS):
         options = [] if current is None else ["--current", f"b{current}"]
@@ -39,23 +41,36 @@ def hunt(rng, rate, run_seconds, switch_seconds):
         for _ in range(runs):
             seconds += run_seconds
             has_failed = build >= culprit and rng.random() < rate
+            if background and rng.random() < background:
+                has_failed = True
             lines.append(f"{'fail' if has_failed else 'pass'} b{build}")
             if has_failed:
                 break
     raise AssertionError(f"no verdict after {MAX_ROUNDS} rounds:\n{advice}")
 
 
-# The bug's failure rate, the seconds for a run and for a switch, and the most that a hunt may
-# take on average. That's about a third more than it takes today, so worse advice is noticed.
-CASES = [(1.0, 10, 60, 750), (0.3, 10, 0, 720), (0.1, 10, 300, 5500), (0.02, 1, 60, 1850)]
+# The bug's failure rate, the background rate, the seconds for a run and for a switch, and the most
+# seconds and rounds that a hunt may take on average. That's about a third more than it takes today,
+# so worse advice is noticed. Background failures cut batches short, and so add rounds.
+CASES = [
+    (1.0, 0, 10, 60, 750, 25),
+    (0.3, 0, 10, 0, 720, 25),
+    (0.1, 0, 10, 300, 5500, 25),
+    (0.02, 0, 1, 60, 1850, 25),
+    (0.2, 0.02, 10, 300, 4650, 36),
+    (0.8, 0.1, 10, 60, 1000, 28),
+]
 
-for rate, run_seconds, switch_seconds, max_seconds in CASES:
+for rate, background, run_seconds, switch_seconds, max_seconds, max_rounds in CASES:
     rng = random.Random(1)
-    results = [hunt(rng, rate, run_seconds, switch_seconds) for _ in range(HUNTS)]
+    results = [hunt(rng, rate, background, run_seconds, switch_seconds) for _ in range(HUNTS)]
     right, rounds, seconds = (sum(column) / HUNTS for column in zip(*results))
-    print(f"rate {rate}: {right:.0%} right, in {rounds:.0f} rounds and {seconds:.0f} s on average")
+    print(
+        f"rate {rate}, background {background}: {right:.0%} right,"
+        f" in {rounds:.0f} rounds and {seconds:.0f} s on average"
+    )
 
     # A true 95% gives fewer than 34 right out of 40 about once in 300 tries.
     assert right >= 0.85
     assert seconds <= max_seconds
-    assert rounds <= 25
+    assert rounds <= max_rounds

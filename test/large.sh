@@ -44,3 +44,30 @@ grep -q '^Next: test old ' out
 printf '%s\n' 'run 1us' 'switch 1000h' 'build old' 'build new' 'pass old' \
   'pass new 400000000' 'fail new 400000000' | "$PROGRAM" --current new > out
 grep -q '^Next: test old ' out
+
+# With a background rate: 100,000 builds, and a billion runs on a thousand of them. Those from
+# b60099 on fail 21.6% of their runs, and the older ones 2%.
+awk 'BEGIN {
+  print "run 1s"; print "switch 1m"; print "background 2%"
+  for (i = 0; i < 100000; i++) print "build b" i
+  for (i = 99; i < 100000; i += 100) {
+    failures = i < 60000 ? 20000 : 216000
+    print "fail b" i " " failures "\npass b" i " " 1000000 - failures
+  }
+}' > hunt.txt
+timeout 30 "$PROGRAM" hunt.txt > out
+grep -q '^Next: test b600[45][0-9] ' out
+grep -qxF '   1.0%  b60000' out
+grep -qxF 'A broken build fails about 1 run in 5, counting the background.' out
+
+awk 'BEGIN { for (i = 60000; i < 60099; i++) print "untestable b" i }' >> hunt.txt
+timeout 30 "$PROGRAM" hunt.txt > out
+grep -q '^Likely one of these (>99.9%)' out
+grep -qF 'background: 12,000,000 failures in 600,000,000 runs of cleared builds.' out
+
+# A bug that has shown on nearly a billion runs makes a broken build's failure certain, and a sound
+# build fails half the time. So two failures make the older build four times as likely as the newer.
+printf '%s\n' 'run 1us' 'switch 1000h' 'background 50%' 'build old' 'build new' 'fail old 2' \
+  'fail new 999999998' | "$PROGRAM" --current new > out
+grep -q '^Next: test old ' out
+grep -qxF '  80.0%  old (or earlier)' out
