@@ -101,6 +101,8 @@ fn Forecasts.update(edit self, since: Tally, background: Background) {
 }
 
 fn add_group(edit batches: [Batch], edit forecasts: Forecasts, belief: Belief, group: Group) {
+  claim every at, batch in batches { batch.runs == (old batches)[at].runs }
+
   for start in belief.starts_in(group) {
     forecasts.update(start.since, belief.background)
     for at, edit batch in batches { batch.add_start(start.chance, forecasts.by_size[at]) }
@@ -169,6 +171,8 @@ pub fn best_of_each(
   var batches = batch_sizes.map(runs => Batch(runs, belief.background)), forecasts = Forecasts {}
   var candidates = List<Candidate>(), groups_added = 0
   for position, build in builds {
+    invariant every at, batch in batches { batch.runs == batch_sizes[at] }
+
     if not build.is_testable { continue }
 
     // Each testable build ends one more group, until the possible starts run out.
