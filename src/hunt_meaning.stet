@@ -103,10 +103,7 @@ pub proof fn order_of_lines_is_ignored(a: Str, b: Str) {
     }
 
     prove first.builds == second.builds
-    prove first.background == second.background by {
-      same_background(a.lines(), b.lines(), first.background)
-      same_background(a.lines(), b.lines(), second.background)
-    }
+    prove first.background == second.background
 
     prove every task: Task { time_in(first.costs, task) == time_in(second.costs, task) } by {
       if time_in(first.costs, task) is some(length) {
@@ -136,10 +133,4 @@ proof fn same_times(a: [Str], b: [Str], labels: [Label], task: Task, length: Dur
   require is_permutation(a, b)
 
   claim is_timed(a, labels, task, length) == is_timed(b, labels, task, length)
-}
-
-proof fn same_background(a: [Str], b: [Str], rate: Background) {
-  require is_permutation(a, b)
-
-  claim has_background(a, rate) == has_background(b, rate)
 }
