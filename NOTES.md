@@ -15,7 +15,7 @@ None.
 9. `background 0%` gives the same advice as no such line. "A background rate" means one above 0%.
 
 ## Other rules
-- The builds start out equally suspect. Until a failure is recorded, it's even odds that none of them has the bug, and enough passes end the hunt with that answer, at a confidence of up to 99.997.
+- The builds start out equally suspect. Until a failure is recorded, it's even odds that none of them has the bug, and enough passes end the hunt with that answer, at a confidence of up to 99.997. With failures at just the background rate, that limit is lower: about 99.8 at 2%, and 99.4 at 50%.
 - With a background rate, failures rule nothing out. Every build stays a suspect, and so does "no build has the bug", which starts at even odds.
 - Before any result, a broken build is expected to fail one run in three, with one chance in ten that its rate is below 1%.
 - If the oldest build is the culprit, it's shown with "(or earlier)".
@@ -26,7 +26,7 @@ None.
 - A batch has 1, 2, 3 or 5 times a power of ten runs, up to a million.
 - A batch that would teach less than a trillionth of a bit counts as teaching nothing, in rules 6 and 7 too.
 - A tie in worth goes to the older build. At most three rows are shown, and a later one only if its worth is over half of the first's.
-- At most five groups of suspects are listed, older first in a tie, and the rest are added up.
+- At most five groups of suspects are listed, older first in a tie, and the rest are added up. With a background rate, chances that agree to about twelve digits are a tie.
 - A chance is never rounded to 0% or 100%. A verdict says 100% only if failures and untestable builds leave no other answer. With a background rate, that's only if no build is testable.
 - The failure rate is an estimate, and is rounded to a whole number: "about 1 run in N" below a half, and "about N% of its runs" from there up, which may be 100%.
 - With a background rate, that estimate counts both causes, and supposes that some build is broken. If there are failures but "no build has the bug" by itself is over 50% likely, the line says instead that they may all be background.

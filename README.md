@@ -56,6 +56,24 @@ The rows are alternatives, best first. The time is an average that includes the 
 
     A broken build fails about 1 run in 4.
 
+## If the test was already flaky
+Without more to go on, one stray failure on an old build rules out every later one. If the test failed now and then before the regression, say how often:
+
+    background 2%
+
+To find that rate, look at the test's history from well before the trouble began, such as its CI logs, and divide its failures by its runs. Count each retry as a run, and count the failures that a retry covered up. With no such history, run a build that you trust, older than any in the hunt, until it has failed ten times or so.
+
+**It's safer to guess high than low.** A rate that's too low makes ordinary failures look like the bug, and can blame the wrong change. One that's a little high mostly costs more runs. But keep it well below how often the test fails now, or the bug itself will pass for background.
+
+Failures then rule nothing out, and only shift the odds. The newest build that a verdict blames has to have failed twice, and a verdict says what it has explained away:
+
+    Likely culprit (>99.9%): b4
+
+    A broken build fails about 1 run in 3, counting the background.
+    Put down to the background: 3 failures in 100 runs of cleared builds.
+
+Record every failure, whatever you think caused it, and expect more rounds of advice, since any failure ends a batch. Showing that no build has the bug is slow: at 2%, it takes about 4,000 runs of the newest build.
+
 ## The file and the options
 | Line | Meaning |
 |-|-|
@@ -64,6 +82,7 @@ The rows are alternatives, best first. The time is an average that includes the 
 | `switch TIME` | How long it takes to change builds. Required, and may be `0s`. |
 | `switch TO TIME` | The same, for a switch to one build. |
 | `switch FROM TO TIME` | The same, from one build to another, in that direction. The most specific line applies. |
+| `background PERCENT%` | How often the test fails without the bug, from `0%` to `50%`, with up to four decimals. The default is `0%`. |
 | `untestable BUILD...` | Builds that can't be tested. |
 | `pass BUILD [COUNT]`, `fail BUILD [COUNT]` | Results, which add up. A file may have a billion runs in all. |
 
@@ -75,7 +94,7 @@ Blank lines and lines that start with `#` are skipped. With no file, or `-`, it 
 It exits with 0 after any advice, 1 for a mistake in the file, 2 for a bad option or a file that can't be read, and 3 if its output can't be written. If it writes to a pipe that has been closed, it ends quietly with 141.
 
 ## How it weighs the results
-It assumes that builds before the culprit never fail, and that the culprit and all later builds fail at one unknown rate, each run independently. So leave out failures that have another cause. It sums over every rate for each starting point, using the C library's `lgamma`, `log1p` and `exp`, which run in the program's own process. It looks one batch ahead.
+It assumes that every build fails at the background rate, each run independently. On the culprit and all later builds, a run that escapes that still fails at the bug's own unknown rate, so 2% and 20% make 21.6%. With no background rate, leave out failures that have another cause. It sums over every rate for each starting point, using the C library's `lgamma`, `log1p` and `exp`, which run in the program's own process. With a background rate, that sum is taken over a fine grid of rates. It looks one batch ahead.
 
 A batch's efficiency is the information that it's expected to give about the culprit, divided by its expected time. That counts whether the batch fails, and not on which run. A build's worth is the bits per second of its most efficient batch. The rows are ordered by worth, and "Next" names the first.
 
@@ -84,18 +103,20 @@ A build that costs nothing to switch to, because it's in place or its switch is 
 ## What's proved
 These cover every run that gives advice, whatever numbers the C library returns. That a valid file gets advice at all is only tested.
 
-**Reading the file.** These proofs start from each line's words. Splitting a line into words, skipping comments, and reading a number, a time or a build's name and description from the words are only tested.
+**Reading the file.** These proofs start from each line's words. Splitting a line into words, skipping comments, and reading a number, a time, a rate or a build's name and description from the words are only tested.
 - The builds are those of the `build` lines, in order. A build is untestable exactly if an `untestable` line names it.
-- Each `pass` and `fail` line is counted once, for its own build. The times are those that the lines give.
-- Two accepted files with the same lines give the same builds, totals and times, in whatever order the lines stand, so long as the `build` lines keep theirs.
+- Each `pass` and `fail` line is counted once, for its own build. The times and the background rate are those that the lines give.
+- Two accepted files with the same lines give the same builds, totals, times and background rate, in whatever order the lines stand, so long as the `build` lines keep theirs.
 - All the input that was read is parsed, and the advice is worked out from it and the command line's `--current` and `--confidence`.
 
 **Naming an answer.** These take each answer's chance as given. Working it out, and adding it up over a group of suspects, are only tested.
 - A verdict has the confidence that was asked for, unless no other answer is possible.
-- An answer that has that confidence, and is likelier than any other, is named at once. The exception is one that lacks a failure of its own or two passes just before it, and then a trial is asked for to confirm it.
+- An answer that has that confidence, and is likelier than any other, is named at once. The exception is one that lacks a failure on its newest build (two, with a background rate) or two passes just before it, and then a trial is asked for to confirm it.
 - A trial that confirms an answer is on a build that lacks those results, for an answer that has the confidence.
-- A single pass never clears a build. Before a verdict clears the builds that are older than it, the newest of them has passed at least twice, and none of them has failed.
-- A verdict blames builds only if the newest of them has failed. If it allows that no build has the bug, then none has failed. It never leaves out a later start that's still possible.
+- A single pass never clears a build. Before a verdict clears the builds that are older than it, the newest of them has passed at least twice.
+- Unless it allows that no build has the bug, a verdict names builds only if the newest of them has failed. With a background rate, that build has failed at least twice.
+- With no background rate, no build that a verdict clears has failed. If it allows that no build has the bug, then none has failed. And it never leaves out a later start that's still possible.
+- With a background rate, every build stays in some group of suspects, and so does "no build has the bug".
 - Suspects that no available test can separate are never split, in the list of groups or in a verdict. Suspects that a test can separate are never joined.
 
 **Choosing a trial.** These take the list of batch sizes and each batch's figures as given. Those are only tested.
@@ -105,16 +126,18 @@ These cover every run that gives advice, whatever numbers the C library returns.
 - The build that's in place costs nothing to switch to, and any other costs a time that the file gives for such a switch. That the most specific one applies is only tested.
 - No testable build is worth more than the first row's. A trial that confirms an answer isn't chosen by worth.
 
-**Printing.** The "Next" line has the name and the number of runs of the trial that was chosen, and "Likely culprit" is followed by the name of the verdict's build. The rest of the output is only tested.
+**Printing.** The "Next" line has the name and the number of runs of the trial that was chosen, and "Likely culprit" is followed by the name of the verdict's build. If a verdict clears any build that has failed, the output ends with the "Put down to the background" line, made from the totals of all the cleared builds. That line's wording and the rest of the output are only tested.
 
 ## What's only tested
-- The odds, each batch's figures, which switching time applies, and the later rows, against a slow model that tries 2,000 failure rates one by one. That model also checks the whole choice of trials against every batch on every testable build.
+- The odds, each batch's figures, which switching time applies, and the later rows, against a slow model that tries 2,000 failure rates one by one, with and without a background rate. That model also checks the whole choice of trials against every batch on every testable build.
 - The printed words. src/printed.tests reads back every name and figure that the command prints for hundreds of random files of up to 12 builds, and compares them with that model. Those runs use Stet's own math in place of the C library's.
 - That a file is accepted in any order, and gives the same output however its results are split among lines.
+- That `background 0%` gives the same output as no such line.
+- The grid of rates, against an exact sum for up to 300 failures, and against 40-digit figures for nine results of a billion runs each.
 - The messages for mistakes, the exit codes, and the limits on `--confidence`.
-- That following the advice ends, and finds the culprit about as often as it says. test/hunts.py plays 160 hunts for planted bugs.
+- That following the advice ends, and finds the culprit about as often as it says. test/hunts.py plays 240 hunts for planted bugs, 80 of them with a background rate.
 - That rounding error doesn't make a useless trial look worthwhile, with tens of thousands of builds or up to a billion failures.
-- Long histories. test/large.sh has one of 100,000 builds and a billion runs, whose advice takes a second or two.
+- Long histories. test/large.sh has one of 100,000 builds and a billion runs, whose advice takes a second or two. Another has a background rate and results on a thousand builds, and is as quick. With a background rate and results on all 100,000, it took from 1 to 20 seconds when timed by hand.
 
 ## What's checked as it runs
 That a file has at most a billion runs, that a run takes some time, that no time is negative, and that the confidence is within its limits. The program isn't proved never to panic.
