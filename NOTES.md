@@ -1,7 +1,8 @@
 # Notes
 
 ## Open questions
-None.
+1. With a background rate, should a sighting by itself be enough to blame a build? The ticket for `seen` calls it "failure enough", but rule 8 says that no change is blamed on a single failure. Rule 8 is kept: the sighting is one of the two failures, and one counted failure is still asked for.
+2. With a background rate, how should a verdict show a sighting on a build that it clears? That ticket keeps sightings out of the counts, but rule 8 says that no such failure is hidden. For now they get a line of their own, such as `Put down to the background: the failure seen on b1.`
 
 ## Rules that must always hold
 1. The same results give the same advice, in whatever order I enter them.
@@ -13,23 +14,27 @@ None.
 7. With that same exception, a batch that I'm told to run without a switch is at least four fifths as efficient as the best on any testable build.
 8. With a background rate, no change is blamed on a single failure, and no verdict hides a failure on a build that it clears.
 9. `background 0%` gives the same advice as no such line. "A background rate" means one above 0%.
+10. A sighting never makes the bug look more frequent, as a counted failure would: the suspects that it leaves keep their odds against one another.
+11. A file with no `seen` line gets the same advice as it did before there were such lines.
 
 ## Other rules
-- The builds start out equally suspect. Until a failure is recorded, it's even odds that none of them has the bug, and enough passes end the hunt with that answer, at a confidence of up to 99.997. With failures at just the background rate, that limit is lower: about 99.8 at 2%, and 99.4 at 50%.
-- With a background rate, failures rule nothing out. Every build stays a suspect, and so does "no build has the bug", which starts at even odds.
+- The builds start out equally suspect. Until a failure is counted or seen, it's even odds that none of them has the bug, and enough passes end the hunt with that answer, at a confidence of up to 99.997. With failures at just the background rate, that limit is lower: about 99.8 at 2%, and 99.4 at 50%.
+- A sighting, from a `seen` line, rules out just what a failure on its build does, and doesn't otherwise shift the odds. It isn't a run, so it's in no count, nor in the estimated rate. Repeating it for a build changes nothing.
+- With a background rate, failures and sightings rule nothing out. Every build stays a suspect, and so does "no build has the bug", which starts at even odds.
 - Before any result, a broken build is expected to fail one run in three, with one chance in ten that its rate is below 1%.
 - If the oldest build is the culprit, it's shown with "(or earlier)".
-- Results on an untestable build still count, since it may have been testable once.
-- If an answer is likely enough but lacks a second pass just before it, or a failure of its own, the advice is to test that build, whatever the switch costs. With a background rate it needs two failures, both on the newest build that it blames. If it lacks both, the failures come first. An answer that allows "no build has the bug" needs no failures.
-- A verdict clears the builds that are older than all that it names, or every build if it names none. If those have any failures, untestable builds included, its last line counts their failures and their runs.
+- Results and sightings on an untestable build still count, since it may have been testable once.
+- If an answer is likely enough but lacks a second pass just before it, or a failure of its own, the advice is to test that build, whatever the switch costs. With a background rate it needs two failures, both on the newest build that it blames. A sighting on that build is one such failure. If it lacks both, the failures come first. An answer that allows "no build has the bug" needs no failures.
+- A verdict clears the builds that are older than all that it names, or every build if it names none. If those have any counted failures, untestable builds included, its last line counts their failures and their runs. If any has a sighting, a line before that names each such build, oldest first.
 - If no test could change the answer, it's given at once, even with no results.
 - A batch has 1, 2, 3 or 5 times a power of ten runs, up to a million.
 - A batch that would teach less than a trillionth of a bit counts as teaching nothing, in rules 6 and 7 too.
 - A tie in worth goes to the older build. At most three rows are shown, and a later one only if its worth is over half of the first's.
 - At most five groups of suspects are listed, older first in a tie, and the rest are added up. With a background rate, chances that agree to about twelve digits are a tie.
-- A chance is never rounded to 0% or 100%. A verdict says 100% only if failures and untestable builds leave no other answer. With a background rate, that's only if no build is testable.
+- A chance is never rounded to 0% or 100%. A verdict says 100% only if failures, sightings and untestable builds leave no other answer. With a background rate, that's only if no build is testable.
 - The failure rate is an estimate, and is rounded to a whole number: "about 1 run in N" below a half, and "about N% of its runs" from there up, which may be 100%.
-- With a background rate, that estimate counts both causes, and supposes that some build is broken. If there are failures but "no build has the bug" by itself is over 50% likely, the line says instead that they may all be background.
+- With a sighting but no counted failure, there's no estimate, with or without a background rate. The line says `A failure was seen, but no counted run has failed yet.`
+- With a background rate, the estimate counts both causes, and supposes that some build is broken. If there are counted failures but "no build has the bug" by itself is over 50% likely, the line says instead that they may all be background.
 - A build's name is one word, and case matters. Giving a name, a time or the background rate twice is a mistake.
 - The file has to be UTF-8, even in descriptions and comments. A time is rounded down to the microsecond.
 - The confidence has to be above 50 and at most 99.9999. If an answer's chance is exactly that, rounding decides whether it's named now or after another trial.
