@@ -77,7 +77,7 @@ pub fn Belief.chance_of(self, group: Group) -> F64 {
 }
 
 // The expected share of a broken build's runs that fail, for any cause, if some build is broken.
-// It's only meaningful once a failure has been recorded.
+// It's only meaningful once a counted run has failed.
 pub fn Belief.failure_rate(self) -> F64 {
   if @background.is_zero() {
     return @starts.sum(it => it.chance * Rate.after(it.since.failures, it.since.passes).mean())

@@ -1,5 +1,7 @@
 import ./model
-import ./samples { Flakiness, SmallHistory, StdMath, builds_of, tested, untested }
+import ./samples {
+  Flakiness, Sightings, SmallHistory, StdMath, builds_of, sighted, tested, untested, with_sightings,
+}
 
 fn chances(builds: [Build], per_million: Int = 0) -> List<F64> {
   weigh(builds, Background { per_million }).starts.map(start => start.chance)
@@ -10,6 +12,12 @@ test "one pass makes a build less suspect, but not innocent" {
   [first, second] = chances([tested(1, 0), tested(0, 1)]) else panic("there are two starts")
   expect first.is_near(2.0 / 7.0, 1e-12)
   expect second.is_near(5.0 / 7.0, 1e-12)
+}
+
+test "a pass counts for less after a sighting than after a counted failure" {
+  // With no counted failure, a broken build passes with a chance of 2/3.
+  expect chances([tested(1, 0), sighted(untested)]).map(chance => chance.to_fixed(12))
+    == ["0.400000000000", "0.600000000000"]
 }
 
 test "a pass counts for less when the bug is rare" {
@@ -58,4 +66,38 @@ test "the odds match a model that tries each failure rate" (history: SmallHistor
 test "they match it at any background rate" (history: SmallHistory, flakiness: Flakiness)
     with Libm = StdMath {} {
   expect_modeled_odds(builds_of(history), flakiness.background())
+}
+
+test "they match it with sightings" (
+  history: SmallHistory,
+  sightings: Sightings,
+  flakiness: Flakiness,
+) with Libm = StdMath {} {
+  builds = with_sightings(builds_of(history), sightings)
+  expect_modeled_odds(builds, Flakiness.steady.background())
+  expect_modeled_odds(builds, flakiness.background())
+}
+
+test "sightings keep the odds among the starts that they leave, and never raise the rate" (
+  history: SmallHistory,
+  sightings: Sightings,
+) with Libm = StdMath {} {
+  builds = builds_of(history)
+  before = weigh(builds, Flakiness.steady.background())
+  after = weigh(with_sightings(builds, sightings), Flakiness.steady.background())
+  share_left = before.starts[..after.starts.size].sum(start => start.chance)
+  for position, start in after.starts {
+    expect (start.chance * share_left / before.starts[position].chance).is_near(1.0, 1e-9)
+  }
+
+  expect after.failure_rate() <= before.failure_rate() + 1e-12
+}
+
+test "with a background rate, sightings change no odds at all" (
+  history: SmallHistory,
+  sightings: Sightings,
+) with Libm = StdMath {} {
+  builds = builds_of(history)
+  background = each(Flakiness.least, Flakiness.most).background()
+  expect weigh(with_sightings(builds, sightings), background) == weigh(builds, background)
 }

@@ -9,7 +9,11 @@ pub data Tally { passes: Size = 0, failures: Size = 0 }
 
 pub fn Tally.runs(self) -> Int { @passes + @failures }
 
-pub data Build { is_testable: Bool = true, tally: Tally = Tally {} }
+// A sighting is a failure that was reported without the runs around it, so it isn't in the tally.
+pub data Build { is_testable: Bool = true, tally: Tally = Tally {}, has_sighting: Bool = false }
+
+// How many times the build is known to have failed. This says nothing about how often it fails.
+pub fn Build.known_failures(self) -> Int { @tally.failures + Int(@has_sighting) }
 
 // One line of results, as the developer entered it.
 pub data Entry { build: Size, tally: Tally }
@@ -66,7 +70,7 @@ pub fn total(builds: [Build]) -> Tally {
   }
 }
 
-// The oldest build that has failed.
+// The oldest build that has failed, in a counted run or a sighting.
 pub fn first_failure(builds: [Build]) -> Size? {
-  builds.find_where(build => build.tally.failures > 0)
+  builds.find_where(build => build.known_failures() > 0)
 }

@@ -21,6 +21,9 @@ pub fn worlds(builds: [Build], background: Background = no_background) -> List<W
       for position, build in builds {
         fails_at = if position >= start { rate } else { sound_rate }
         chance *= fails_at.powi(build.tally.failures) * (1.0 - fails_at).powi(build.tally.passes)
+
+        // A sighting only shows that the build can fail.
+        if build.has_sighting and fails_at == 0.0 { chance = 0.0 }
       }
 
       if chance > 0.0 or sound_rate > 0.0 { found.push(World { start, rate, sound_rate, chance }) }

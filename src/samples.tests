@@ -8,6 +8,8 @@ pub const untestable = Build { is_testable: false }
 
 pub fn tested(passes: Size, failures: Size) -> Build { Build { tally: Tally { passes, failures } } }
 
+pub fn sighted(build: Build) -> Build { Build { ..build, has_sighting: true } }
+
 // A history that's small enough for a slow model. Most builds have no failure, so that many starts
 // stay possible.
 pub type SmallHistory = List<SmallBuild> where 1 <= it.size <= 7
@@ -26,6 +28,14 @@ pub fn builds_of(history: SmallHistory) -> List<Build> {
   history.map(small => {
     Build { ..tested(small.passes, small.outcome.failures), is_testable: small.is_testable }
   })
+}
+
+// Each number picks a build to have a sighting.
+pub type Sightings = List<u8> where 1 <= it.size <= 3
+
+pub fn with_sightings(take builds: List<Build>, sightings: Sightings) -> List<Build> {
+  for number in sightings { builds[Int(number) % builds.size].has_sighting = true }
+  builds
 }
 
 pub table Flakiness | per_million: Int {

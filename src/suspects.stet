@@ -9,16 +9,19 @@ import ./history { Build }
 // The starts from `first` to `last`, inclusive.
 pub data Group { first: Size, last: Size } where first <= last
 
-// Only a failure rules a start out, and only if it can't be background. No number of passes does.
+// Only a failure or a sighting rules a start out, and only if it can't be background. No number of
+// passes does.
 pub fn latest_start(builds: [Build], background: Background) -> Size {
   claim result <= builds.size
   claim if background.per_million > 0 {
     result == builds.size
   } else {
-    every position in 0..result { builds[position].tally.failures == 0 }
+    every position in 0..result {
+      builds[position].tally.failures == 0 and not builds[position].has_sighting
+    }
   }
 
-  claim result == builds.size or builds[result].tally.failures > 0
+  claim result == builds.size or builds[result].tally.failures > 0 or builds[result].has_sighting
 
   if not background.is_zero() { return builds.size }
   history.first_failure(builds) else builds.size

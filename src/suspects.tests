@@ -1,4 +1,4 @@
-import ./samples { tested, untestable, untested }
+import ./samples { sighted, tested, untestable, untested }
 
 fn spans(builds: [Build], per_million: Int = 0) -> List<(Int, Int)> {
   groups(builds, Background { per_million }).map(group => (Int(group.first), Int(group.last)))
@@ -28,4 +28,11 @@ test "with a background rate, a failure rules nothing out, and separates nothing
   expect spans([tested(0, 1000), untested], 1) == [(0, 0), (1, 1), (2, 2)]
   lost = Build { ..tested(0, 1), is_testable: false }
   expect spans([untested, untestable, lost, untested], 1) == [(0, 0), (1, 3), (4, 4)]
+}
+
+test "a sighting rules out what a failure would, and the oldest of either kind decides" {
+  expect spans([untested, sighted(tested(9, 0)), untested, tested(0, 1)]) == [(0, 0), (1, 1)]
+  expect spans([untested, tested(0, 1), untested, sighted(untested)]) == [(0, 0), (1, 1)]
+  expect spans([untested, sighted(untestable), sighted(untested)]) == [(0, 0), (1, 1)]
+  expect spans([sighted(untested), untested], 1) == [(0, 0), (1, 1), (2, 2)]
 }
