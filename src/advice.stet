@@ -38,17 +38,24 @@ pub fn advise(
   }
 
   // Nothing is blamed for a bug that hasn't been seen with it, or for one failure that may be
-  // background.
+  // background. A sighting is one failure.
   claim if result is :verdict(group) and group.last < builds.size {
-    builds[group.last].tally.failures > 0
-      and if belief.background.per_million > 0 { builds[group.last].tally.failures >= 2 }
+    failures_on(builds[group.last]) > 0
+      and if belief.background.per_million > 0 { failures_on(builds[group.last]) >= 2 }
   }
 
-  // With no background rate, a failure is never dismissed.
+  // Nobody is sent to reproduce a sighting, unless it's a single failure that may be background.
+  // Any other trial that confirms an answer on its build is for the passes that would clear it.
+  claim if result is :confirm(trial) and builds[trial.build].has_sighting {
+    belief.background.per_million > 0
+      and (builds[trial.build].tally.failures == 0 or builds[trial.build].tally.passes < 2)
+  }
+
+  // With no background rate, a failure or a sighting is never dismissed.
   claim if result is :verdict(group) and belief.background.per_million == 0 {
-    (every position in 0..group.first { builds[position].tally.failures == 0 })
+    (every position in 0..group.first { failures_on(builds[position]) == 0 })
       and if group.last >= builds.size {
-        every build in builds { build.tally.failures == 0 }
+        every build in builds { failures_on(build) == 0 }
       }
   }
 
@@ -132,10 +139,14 @@ spec fn leads(builds: [Build], belief: Belief, group: Group) -> Bool {
 spec fn lacks_results(builds: [Build], belief: Belief, group: Group, position: Int) -> Bool {
   0 <= position < builds.size
     and ((position == group.first - 1 and builds[position].tally.passes < 2)
-      or (position == group.last and builds[position].tally.failures == 0)
+      or (position == group.last and failures_on(builds[position]) == 0)
       or (position == group.last
-        and builds[position].tally.failures == 1
+        and failures_on(builds[position]) == 1
         and belief.background.per_million > 0))
+}
+
+spec fn failures_on(build: Build) -> Int {
+  if build.has_sighting { build.tally.failures + 1 } else { build.tally.failures }
 }
 
 spec fn is_offered(candidates: [Candidate], trial: Trial) -> Bool {
@@ -146,7 +157,7 @@ spec fn is_offered(candidates: [Candidate], trial: Trial) -> Bool {
 // Returns a build at the group's edge that needs more results, if there is one.
 fn build_to_confirm(builds: [Build], background: Background, group: Group) -> Size? {
   failures_to_blame = if background.is_zero() { 1 } else { 2 }
-  if group.last < builds.size and builds[group.last].tally.failures < failures_to_blame {
+  if group.last < builds.size and builds[group.last].known_failures() < failures_to_blame {
     return group.last
   }
 

@@ -2,7 +2,9 @@ import ./background { no_background }
 import ./costs { Route }
 import ./libm { Libm }
 import ./model
-import ./samples { Flakiness, SmallHistory, StdMath, builds_of, tested, untestable, untested }
+import ./samples {
+  Flakiness, SmallHistory, StdMath, builds_of, sighted, tested, untestable, untested,
+}
 
 const some_costs = Costs { run: 1s, any_switch: 10s }
 
@@ -67,6 +69,20 @@ test "no build is blamed for a bug that has never been seen" {
   expect advice_for([untested, tested(1000, 0)]) == verdict(2, 2)
 }
 
+test "a sighting is failure enough to blame its build, and no other" {
+  expect advice_for([tested(500, 0), sighted(untested), untested]) == verdict(1, 1)
+  expect advice_for([sighted(untestable), untested]) == verdict(0, 0)
+  gap = List.filled(200, untestable)
+  expect advice_for([tested(2, 0)] + gap + [untested, sighted(untested)])
+    is :confirm(Trial { build: 201, .. })
+}
+
+test "a single pass doesn't clear the build before a sighting" {
+  expect advice_for([tested(1, 0), sighted(untested), tested(0, 1000)])
+    is :confirm(Trial { build: 0, .. })
+  expect advice_for([tested(2, 0), sighted(untested), tested(0, 1000)]) == verdict(1, 1)
+}
+
 fn flaky_advice(builds: [Build]) -> Advice {
   advise(builds, belief.weigh(builds, Flakiness.slight.background()), some_costs, none, 0.95)
 }
@@ -85,6 +101,15 @@ test "with a background rate, the newest build that's blamed has to have failed 
   lost = Build { ..tested(0, 50), is_testable: false }
   expect flaky_advice([tested(50, 0), lost, tested(0, 1)]) is :confirm(Trial { build: 2, .. })
   expect flaky_advice([tested(50, 0), lost, tested(0, 2)]) == verdict(1, 2)
+}
+
+test "with a background rate, a sighting is one of those two failures" {
+  before = [tested(50, 0)] + List.filled(200, untestable)
+  expect flaky_advice(before + [sighted(untested), tested(0, 50)])
+    is :confirm(Trial { build: 201, .. })
+  expect flaky_advice(before + [sighted(tested(0, 1)), tested(0, 50)]) == verdict(1, 201)
+  expect flaky_advice(before + [tested(0, 1), sighted(tested(0, 50))])
+    is :confirm(Trial { build: 201, .. })
 }
 
 test "with a background rate, the failures are asked for first, and then the two passes" {

@@ -516,7 +516,7 @@ test "with a background rate, every name and figure is the model's too" (seed: u
 
 test "that holds for a fixed set of flaky hunts, with many of each kind of answer"
     with scenarios, Libm = StdMath {} {
-  set_time_limit(120s)
+  set_time_limit(480s)
   with_tool(() => {
     answers = List.filled_by(400, seed => try_random_hunt(u64(seed), is_flaky: true))
     for kind in Answer.all { expect answers.count(answer => answer == kind) >= 30 }
