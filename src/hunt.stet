@@ -25,6 +25,7 @@ type Draft {
   labels: List<Label> = [],
   positions: Map<Text, Size> = Map(),
   untestable: Set<Size> = Set(),
+  sighted: Set<Size> = Set(),
   entries: List<Entry> = [],
   total_runs: Int = 0,
   run: RunTime? = none,
@@ -46,6 +47,13 @@ pub fn parse(text: Str) -> Hunt {
   claim if succeeds {
     every position, label in result.labels {
       result.builds[position].is_testable == not is_marked(text.lines(), label.name)
+    }
+  }
+
+  // A build has a sighting exactly if some `seen` line names it.
+  claim if succeeds {
+    every position, label in result.labels {
+      result.builds[position].has_sighting == is_sighted(text.lines(), label.name)
     }
   }
 
@@ -85,6 +93,10 @@ pub fn parse(text: Str) -> Hunt {
   for index, line in lines {
     invariant every position, label in draft.labels {
       draft.untestable.has(position) == is_marked(lines[..index], label.name)
+    }
+
+    invariant every position, label in draft.labels {
+      draft.sighted.has(position) == is_sighted(lines[..index], label.name)
     }
 
     invariant every position, label in draft.labels {
@@ -136,6 +148,12 @@ fn Draft.read_fact(edit self, words: [Str]) {
 
   claim if succeeds {
     every position, label in @labels {
+      @sighted.has(position) == ((old @sighted).has(position) or sights(words, label.name))
+    }
+  }
+
+  claim if succeeds {
+    every position, label in @labels {
       @passes_on(position) == (old self).passes_on(position) + count_on(words, "pass", label.name)
     }
   }
@@ -167,6 +185,7 @@ fn Draft.read_fact(edit self, words: [Str]) {
     ["pass", name, count] => @record(name, Tally { passes: parse_count(count) })
     ["fail", name] => @record(name, Tally { failures: 1 })
     ["fail", name, count] => @record(name, Tally { failures: parse_count(count) })
+    ["seen", name] => { @sighted.add(@position(name)) }
     ["run", length] => @set_run(length)
     ["switch", length] => @set_any_switch(length)
     ["switch", to, length] => @set_switch(Route { from: none, to: @position(to) }, length)
@@ -183,10 +202,11 @@ table usage(keyword: Str) -> Str {
   "untestable" => "untestable BUILD..."
   "pass"       => "pass BUILD [COUNT]"
   "fail"       => "fail BUILD [COUNT]"
+  "seen"       => "seen BUILD"
   "run"        => "run TIME"
   "switch"     => "switch [[FROM] TO] TIME"
   "background" => "background PERCENT%"
-  else         => "build, untestable, pass, fail, run, switch or background"
+  else         => "build, untestable, pass, fail, seen, run, switch or background"
 }
 
 fn Draft.position(self, name: Str) -> Size {
@@ -269,7 +289,8 @@ fn Draft.finish(take self) -> Hunt {
 
   var builds = List<Build>()
   for position, tally in history.add_up(@entries, @labels.size) {
-    builds.push(Build { is_testable: not @untestable.has(position), tally })
+    is_testable = not @untestable.has(position)
+    builds.push(Build { is_testable, tally, has_sighting: @sighted.has(position) })
   }
 
   Hunt {

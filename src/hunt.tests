@@ -55,6 +55,13 @@ test "every build on an untestable line is marked, however many it names" {
   expect hunt.builds.map(build => build.is_testable) == [true] + List.filled(6, false)
 }
 
+test "a sighting may stand anywhere, name an untestable build and be repeated, and isn't a run" {
+  hunt = parse("seen b\n{sample}\nseen c\n# seen a")
+  expect hunt.builds.map(build => build.has_sighting) == [false, true, true]
+  expect hunt.builds.map(build => Build { ..build, has_sighting: false }) == parse(sample).builds
+  expect parse("{sample}\nseen c\nseen b\nseen c") == hunt
+}
+
 test "a line of spaces is skipped, whatever kind they are" {
   expect parse(sample + "\n \t\u{c}\r\n\u{a0}\n") == parse(sample)
 }
@@ -69,33 +76,38 @@ fn problem_after_builds(lines: Str) -> Text {
 }
 
 test problem_after_builds {
-  "run 1s\nswitch 0s"            => "none"
-  "switch 0s"                    => "there has to be a line of the form run TIME"
-  "run 1s\nswitch a 1s"          => "there has to be a line of the form switch TIME"
-  "build a"                      => "3: there's already a build named a"
-  "build"                        => "3: expected build NAME [DESCRIPTION]"
-  "untestable"                   => "3: expected untestable BUILD..."
-  "fail"                         => "3: expected fail BUILD [COUNT]"
-  "run 1m 30s"                   => "3: expected run TIME"
-  "switch"                       => "3: expected switch [[FROM] TO] TIME"
-  "passed a"                     => "3: expected build, untestable, pass, fail, run, switch or background"
-  "pass a 1 2"                   => "3: expected pass BUILD [COUNT]"
-  "\n# note\nfail c"             => "5: there's no build named c"
-  "untestable a c"               => "3: there's no build named c"
-  "pass a -1"                    => "3: -1 isn't a count from 0 to 1,000,000,000"
-  "fail a 1000000001"            => "3: 1000000001 isn't a count from 0 to 1,000,000,000"
-  "pass a 1000000000\nfail b"    => "4: there are more than 1,000,000,000 runs in all"
-  "run 0s"                       => "3: a run has to take some time"
-  "run 30"                       => "3: 30 isn't a time, such as 45s or 1h30m"
-  "switch -1s"                   => "3: -1s isn't a time, such as 45s or 1h30m"
-  "run 1s\nrun 2s"               => "4: the time of a run is already given"
-  "switch 1s\nswitch 2s"         => "4: the time of a switch is already given"
-  "switch a b 1s\nswitch a b 2s" => "4: the time of this switch is already given"
-  "switch a a 1s"                => "3: a switch needs two different builds"
-  "background"                   => "3: expected background PERCENT%"
-  "background 0.02"              => "3: 0.02 isn't a rate from 0% to 50% with up to four decimals, such as 2.5%"
-  "background 2 %"               => "3: 2 % isn't a rate from 0% to 50% with up to four decimals, such as 2.5%"
-  "background 0%\nbackground 0%" => "4: the background rate is already given"
+  "run 1s\nswitch 0s"                            => "none"
+  "switch 0s"                                    => "there has to be a line of the form run TIME"
+  "run 1s\nswitch a 1s"                          => "there has to be a line of the form switch TIME"
+  "build a"                                      => "3: there's already a build named a"
+  "build"                                        => "3: expected build NAME [DESCRIPTION]"
+  "untestable"                                   => "3: expected untestable BUILD..."
+  "fail"                                         => "3: expected fail BUILD [COUNT]"
+  "seen"                                         => "3: expected seen BUILD"
+  "seen a 3"                                     => "3: expected seen BUILD"
+  "seen a b"                                     => "3: expected seen BUILD"
+  "seen c"                                       => "3: there's no build named c"
+  "run 1m 30s"                                   => "3: expected run TIME"
+  "switch"                                       => "3: expected switch [[FROM] TO] TIME"
+  "passed a"                                     => "3: expected build, untestable, pass, fail, seen, run, switch or background"
+  "pass a 1 2"                                   => "3: expected pass BUILD [COUNT]"
+  "\n# note\nfail c"                             => "5: there's no build named c"
+  "untestable a c"                               => "3: there's no build named c"
+  "pass a -1"                                    => "3: -1 isn't a count from 0 to 1,000,000,000"
+  "fail a 1000000001"                            => "3: 1000000001 isn't a count from 0 to 1,000,000,000"
+  "pass a 1000000000\nfail b"                    => "4: there are more than 1,000,000,000 runs in all"
+  "run 1s\nswitch 0s\npass a 1000000000\nseen b" => "none"
+  "run 0s"                                       => "3: a run has to take some time"
+  "run 30"                                       => "3: 30 isn't a time, such as 45s or 1h30m"
+  "switch -1s"                                   => "3: -1s isn't a time, such as 45s or 1h30m"
+  "run 1s\nrun 2s"                               => "4: the time of a run is already given"
+  "switch 1s\nswitch 2s"                         => "4: the time of a switch is already given"
+  "switch a b 1s\nswitch a b 2s"                 => "4: the time of this switch is already given"
+  "switch a a 1s"                                => "3: a switch needs two different builds"
+  "background"                                   => "3: expected background PERCENT%"
+  "background 0.02"                              => "3: 0.02 isn't a rate from 0% to 50% with up to four decimals, such as 2.5%"
+  "background 2 %"                               => "3: 2 % isn't a rate from 0% to 50% with up to four decimals, such as 2.5%"
+  "background 0%\nbackground 0%"                 => "4: the background rate is already given"
 }
 
 expect parse("run 1s\nswitch 1s") fails Invalid { line_number: none, .. }

@@ -17,6 +17,12 @@ spec fn marks(words: [Str], name: Str) -> Bool {
   words.size > 0 and words[0] == "untestable" and any at in 1..words.size { words[at] == name }
 }
 
+spec fn is_sighted(lines: [Str], name: Str) -> Bool {
+  lines.any(line => sights(words_of(line), name))
+}
+
+spec fn sights(words: [Str], name: Str) -> Bool { words is ["seen", build] and build == name }
+
 // How many passes or failures the lines record for a build. `keyword` says which.
 spec fn total(lines: [Str], keyword: Str, name: Str) -> Int {
   lines.sum(line => count_on(words_of(line), keyword, name))
@@ -125,6 +131,7 @@ proof fn same_facts(a: [Str], b: [Str], name: Str) {
   require is_permutation(a, b)
 
   claim is_marked(a, name) == is_marked(b, name)
+  claim is_sighted(a, name) == is_sighted(b, name)
   claim total(a, "pass", name) == total(b, "pass", name)
   claim total(a, "fail", name) == total(b, "fail", name)
 }

@@ -21,7 +21,8 @@ type Confidence = F64 where 50.0 < it <= 99.9999, "has to be above 50 and at mos
 //   build NAME [DESCRIPTION]  one line for each build, oldest first
 //   untestable BUILD...
 //   pass BUILD [COUNT]
-//   fail BUILD [COUNT]
+//   fail BUILD [COUNT]        a failure among runs whose passes you also record
+//   seen BUILD                a reported failure, when nobody counted the runs around it
 data Options {
   file: cli.FileOrDash?,
   current: Text?,                 // the build that's in place, which costs nothing to switch to

@@ -22,3 +22,4 @@ test "$code" = 3
 
 "$PROGRAM" --help > out
 grep -q usage out
+grep -q 'seen BUILD' out
