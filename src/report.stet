@@ -26,6 +26,14 @@ pub fn render(hunt: Hunt, belief: Belief, advice: Advice) -> Text {
     result.ends_with(background_line(history.total(hunt.builds[..group.first])))
   }
 
+  // Nor does it hide a sighting on one. The line that names those is last, or just before that one.
+  claim if advice is :verdict(group)
+      and any position in 0..group.first { hunt.builds[position].has_sighting } {
+    sightings = sightings_line(sighted_before(hunt, group.first))
+    result.ends_with(sightings)
+      or result.ends_with(sightings + background_line(history.total(hunt.builds[..group.first])))
+  }
+
   body = match advice {
     :verdict(group) => verdict(hunt, belief, group)
     :confirm(trial) => next_trial(hunt, trial)
@@ -35,10 +43,31 @@ pub fn render(hunt: Hunt, belief: Belief, advice: Advice) -> Text {
       "{next_trial(hunt, best[0])}\n{trial_table(hunt, best)}\n{suspect_table(hunt, belief)}"
   }
 
-  text = "{body}\n{rate_line(hunt, belief)}"
+  var text = "{body}\n{rate_line(hunt, belief)}"
   :verdict(group) = advice else return text
+  sighted = sighted_before(hunt, group.first)
+  if not sighted.is_empty() { text += sightings_line(sighted) }
   cleared = history.total(hunt.builds[..group.first])
   if cleared.failures > 0 { text + background_line(cleared) } else { text }
+}
+
+// The names of the builds before this start that have a sighting, oldest first.
+fn sighted_before(hunt: Hunt, start: Size) -> List<Text> {
+  claim every position in 0..start {
+    if hunt.builds[position].has_sighting { result.has(build_name(hunt, position)) }
+  }
+
+  var names = List<Text>()
+  for position in 0..start {
+    if hunt.builds[position].has_sighting { names.push(build_name(hunt, position)) }
+  }
+
+  names
+}
+
+fn sightings_line(names: [Text]) -> Text {
+  noun = if names.size == 1 { "failure" } else { "failures" }
+  "Put down to the background: the {noun} seen on {names.join(", ")}.\n"
 }
 
 fn background_line(cleared: Tally) -> Text {
@@ -121,6 +150,10 @@ fn suspect_table(hunt: Hunt, belief: Belief) -> Text {
 fn rate_line(hunt: Hunt, belief: Belief) -> Text {
   if history.first_failure(hunt.builds) is none {
     return "No failure has been recorded, so the bug may just be rare.\n"
+  }
+
+  if history.total(hunt.builds).failures == 0 {
+    return "A failure was seen, but no counted run has failed yet.\n"
   }
 
   if belief.starts.get(hunt.builds.size) is some(no_bug)

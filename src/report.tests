@@ -41,6 +41,8 @@ fn flaky_rate(percent: Int, lines: Str) -> Text {
 test flaky_rate {
   2, "pass b 1000"                   => "No failure has been recorded, so the bug may just be rare."
   2, "pass b 49\nfail b"             => "The failures so far may all be background."
+  2, "seen a\npass b 1000"           => "A failure was seen, but no counted run has failed yet."
+  2, "seen b\npass b 49\nfail b"     => "The failures so far may all be background."
   2, "pass b 784\nfail b 216"        => "A broken build fails about 1 run in 5, counting the background."
   50, "fail b"                       => "A broken build fails about 70% of its runs, counting the background."
   10, "untestable b\nfail a\npass a" => "A broken build fails about 1 run in 2, counting the background."
@@ -70,6 +72,15 @@ test after_rate {
   "fail a 9\nfail b 5", 0, 0                => ""
   "pass a 9\nfail a\nfail b 5", 1, 2        => "Put down to the background: 1 failure in 10 runs of cleared builds."
   "fail a 1000\npass b 49000\nfail b", 2, 2 => "Put down to the background: 1,001 failures in 50,001 runs of cleared builds."
+}
+
+test "a verdict names the builds that it clears despite a sighting, and counts no sighting" {
+  expect after_rate("seen b\nfail b 5", 1, 1) == ""
+  expect after_rate("seen a\nseen b", 1, 2) == "Put down to the background: the failure seen on a."
+  expect after_rate("seen b\nseen a\nuntestable a\npass b 9\nfail b", 2, 2) == """
+    Put down to the background: the failures seen on a, b.
+    Put down to the background: 1 failure in 10 runs of cleared builds.
+    """
 }
 
 test "the suspects that aren't listed are counted one by one, even inside a group" {
