@@ -1,9 +1,9 @@
 // These tests run the real main on a simulated machine.
-import random
+import random { Rng }
 import server/scenarios { CommandResult, run_command, start_command }
 import ./libm { Libm }
 import ./printed { Answer }
-import ./random_hunts
+import ./random_hunts { SmallHunt }
 import ./samples { StdMath }
 
 const builds = """
@@ -611,8 +611,9 @@ test "the advice is the same wherever the other lines stand among the builds" (s
   var rng = random.new(seed)
   plain = random_hunts.draw(edit rng)
   flaky = random_hunts.draw_flaky(edit rng)
+  sighted = random_hunts.draw_sighted(edit rng)
   with_tool(() => {
-    for small in [plain, flaky] {
+    for small in [plain, flaky, sighted] {
       outcome = run_command(small.options(), input: small.file(edit rng))
       expect outcome.exit_code == 0
       expect run_command(small.options(), input: small.file(edit rng)) == outcome
@@ -632,9 +633,9 @@ test "a background rate of 0% gives the same advice as none" (seed: u64)
 }
 
 // Runs the command on a random hunt, and returns the kind of answer that it gave.
-fn try_random_hunt(seed: u64, is_flaky: Bool = false) -> Answer {
+fn try_random_hunt(seed: u64, draw: fn(edit Rng) -> SmallHunt) -> Answer {
   var rng = random.new(seed)
-  small = if is_flaky { random_hunts.draw_flaky(edit rng) } else { random_hunts.draw(edit rng) }
+  small = draw(edit rng)
   outcome = run_command(small.options(), input: small.file(edit rng))
   expect outcome.exit_code == 0 and outcome.stderr == ""
   printed.expect_as_modeled(small, outcome.stdout)
@@ -642,29 +643,43 @@ fn try_random_hunt(seed: u64, is_flaky: Bool = false) -> Answer {
 
 test "every name and figure that's printed is the model's" (seed: u64)
     with scenarios, Libm = StdMath {} {
-  with_tool(() => { _ = try_random_hunt(seed) })
+  with_tool(() => { _ = try_random_hunt(seed, random_hunts.draw) })
 }
 
 test "that holds for a fixed set of hunts, with many of each kind of answer"
     with scenarios, Libm = StdMath {} {
   set_time_limit(120s)
   with_tool(() => {
-    answers = List.filled_by(300, seed => try_random_hunt(u64(seed)))
+    answers = List.filled_by(300, seed => try_random_hunt(u64(seed), random_hunts.draw))
     for kind in Answer.all { expect answers.count(answer => answer == kind) >= 30 }
   })
 }
 
 test "with a background rate, every name and figure is the model's too" (seed: u64)
     with scenarios, Libm = StdMath {} {
-  with_tool(() => { _ = try_random_hunt(seed, is_flaky: true) })
+  with_tool(() => { _ = try_random_hunt(seed, random_hunts.draw_flaky) })
 }
 
 test "that holds for a fixed set of flaky hunts, with many of each kind of answer"
     with scenarios, Libm = StdMath {} {
   set_time_limit(480s)
   with_tool(() => {
-    answers = List.filled_by(400, seed => try_random_hunt(u64(seed), is_flaky: true))
+    answers = List.filled_by(400, seed => try_random_hunt(u64(seed), random_hunts.draw_flaky))
     for kind in Answer.all { expect answers.count(answer => answer == kind) >= 30 }
+  })
+}
+
+test "with sightings, every name and figure is the model's too" (seed: u64)
+    with scenarios, Libm = StdMath {} {
+  with_tool(() => { _ = try_random_hunt(seed, random_hunts.draw_sighted) })
+}
+
+test "that holds for a fixed set of hunts with sightings, with many of each kind of answer"
+    with scenarios, Libm = StdMath {} {
+  set_time_limit(480s)
+  with_tool(() => {
+    answers = List.filled_by(400, seed => try_random_hunt(u64(seed), random_hunts.draw_sighted))
+    for kind in Answer.all { expect answers.count(answer => answer == kind) >= 20 }
   })
 }
 

@@ -27,7 +27,8 @@ pub fn expect_as_modeled(hunt: SmallHunt, output: Str) -> Answer {
     expect leader.chance > hunt.confidence / 100.0 - model_error
     expect groups.size == 1 or lacking is none
     expect_verdict(hunt, worlds, leader, groups.size == 1, sections[0])
-    expect ending[1..].join("\n") == put_down(hunt.builds[..leader.starts[0]])
+    cleared = hunt.builds[..leader.starts[0]]
+    expect ending[1..].join("\n") == "{sightings_put_down(cleared)}\n{put_down(cleared)}".trim()
     return :verdict
   }
 
@@ -64,12 +65,13 @@ fn chance_of(worlds: [World], starts: [Int]) -> F64 {
 }
 
 // A group needs a failure of its own, or two with a background rate, and then two passes just
-// before it.
+// before it. A sighting is one failure.
 fn build_without_results(hunt: SmallHunt, group: Suspects) -> Int? {
   builds = hunt.builds
   newest = group.starts[group.starts.size - 1]
-  if builds.get(newest)?.tally.failures == 0 { return newest }
-  if builds.get(newest)?.tally.failures == 1 and hunt.background.per_million > 0 { return newest }
+  failures = builds.get(newest).map(build => build.tally.failures + Int(build.has_sighting))
+  if failures == 0 { return newest }
+  if failures == 1 and hunt.background.per_million > 0 { return newest }
   before = group.starts[0] - 1
   if builds.get(before) is some(build) and build.tally.passes < 2 { before } else { none }
 }
@@ -157,6 +159,19 @@ fn next_line(trial: Trial) -> Text {
   "Next: test {names[trial.build]} up to {trial.runs} times, and stop if it fails."
 }
 
+fn sightings_put_down(cleared: [Build]) -> Text {
+  var sighted = List<Text>()
+  for position, build in cleared {
+    if build.has_sighting { sighted.push(names[position]) }
+  }
+
+  match sighted {
+    [] => ""
+    [name] => "Put down to the background: the failure seen on {name}."
+    else => "Put down to the background: the failures seen on {sighted.join(", ")}."
+  }
+}
+
 fn put_down(cleared: [Build]) -> Text {
   failures = cleared.sum(build => build.tally.failures)
   if failures == 0 { return "" }
@@ -167,7 +182,12 @@ fn put_down(cleared: [Build]) -> Text {
 
 fn expect_rate(hunt: SmallHunt, worlds: [World], line: Str) {
   if hunt.builds.all(build => build.tally.failures == 0) {
-    expect line == "No failure has been recorded, so the bug may just be rare."
+    if hunt.builds.any(build => build.has_sighting) {
+      expect line == "A failure was seen, but no counted run has failed yet."
+    } else {
+      expect line == "No failure has been recorded, so the bug may just be rare."
+    }
+
     return
   }
 

@@ -73,6 +73,17 @@ pub fn draw_flaky(edit rng: Rng) -> SmallHunt {
   hunt
 }
 
+// This has at least one sighting, on any build. Half of these hunts have a background rate.
+pub fn draw_sighted(edit rng: Rng) -> SmallHunt {
+  var hunt = if rng.below(2) == 0 { draw(edit rng) } else { draw_flaky(edit rng) }
+  for _ in 0..pick(edit rng, [1, 1, 3]) {
+    build = rng.below(hunt.builds.size)
+    hunt.builds[build].has_sighting = true
+  }
+
+  hunt
+}
+
 pub fn SmallHunt.options(self) -> Text {
   current = if @current is some(build) { " --current {names[build]}" } else { "" }
   "--confidence {@confidence}{current}"
@@ -94,6 +105,9 @@ pub fn SmallHunt.file(self, edit rng: Rng) -> Text {
   for position, build in @builds {
     lines.append(result_lines("pass {names[position]}", build.tally.passes, edit rng))
     lines.append(result_lines("fail {names[position]}", build.tally.failures, edit rng))
+    if build.has_sighting {
+      lines.grow_by(pick(edit rng, [1, 2]), "seen {names[position]}")
+    }
   }
 
   rng.shuffle(edit lines)
