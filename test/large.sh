@@ -71,3 +71,17 @@ printf '%s\n' 'run 1us' 'switch 1000h' 'background 50%' 'build old' 'build new' 
   'fail new 999999998' | "$PROGRAM" --current new > out
 grep -q '^Next: test old ' out
 grep -qxF '  80.0%  old (or earlier)' out
+
+# Each of 100,000 builds has a sighting, and none of a billion runs has failed.
+awk 'BEGIN {
+  print "run 1s"; print "switch 1m"; print "pass b99999 1000000000"
+  for (i = 0; i < 100000; i++) print "build b" i "\nseen b" i
+}' > hunt.txt
+timeout 30 "$PROGRAM" hunt.txt > out
+grep -qxF 'Likely culprit (100%): b0 (or earlier)' out
+grep -qxF 'A failure was seen, but no counted run has failed yet.' out
+
+echo 'background 2%' >> hunt.txt
+timeout 30 "$PROGRAM" hunt.txt > out
+grep -q '^Likely no build has the bug' out
+grep -q '^Put down to the background: the failures seen on b0, b1, .*, b99999\.$' out
