@@ -19,10 +19,16 @@ pub data Belief { starts: List<Start>, background: Background }
 pub fn weigh(builds: [Build], background: Background) -> Belief {
   claim result.background == background
 
+  // Each start's results are just the counted runs from there on, and never include a sighting.
+  claim every position, start in result.starts { counts_runs_on(start.since, builds[position..]) }
+
   // The results before a start are on sound builds, and so count the same as if none were broken.
   var since = history.total(builds)
   var tallies = List<Tally>()
   for start in 0..=suspects.latest_start(builds, background) {
+    invariant tallies.size == start and counts_runs_on(since, builds[start..])
+    invariant every position, tally in tallies { counts_runs_on(tally, builds[position..]) }
+
     tallies.push(since)
     if builds.get(start) is some(build) {
       since.passes -= build.tally.passes
@@ -35,10 +41,18 @@ pub fn weigh(builds: [Build], background: Background) -> Belief {
 
   var starts = List<Start>()
   for start, chance in chances_from_logs(log_weights) {
+    invariant starts.size == start
+    invariant every position, done in starts { done.since == tallies[position] }
+
     starts.push(Start { chance, since: tallies[start] })
   }
 
   Belief { starts, background }
+}
+
+spec fn counts_runs_on(tally: Tally, builds: [Build]) -> Bool {
+  tally.failures == builds.sum(build => build.tally.failures)
+    and tally.passes == builds.sum(build => build.tally.passes)
 }
 
 // Most builds have no results, so long stretches of starts share a tally, and one call of `f`.
