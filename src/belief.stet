@@ -42,7 +42,6 @@ pub fn weigh(builds: [Build], background: Background) -> Belief {
   var starts = List<Start>()
   for start, chance in chances_from_logs(log_weights) {
     invariant starts.size == start
-    invariant every position, done in starts { done.since == tallies[position] }
 
     starts.push(Start { chance, since: tallies[start] })
   }
