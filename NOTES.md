@@ -20,6 +20,7 @@
 ## Other rules
 - The builds start out equally suspect. Until a failure is counted or seen, it's even odds that none of them has the bug, and enough passes end the hunt with that answer, at a confidence of up to 99.997. With failures at just the background rate, that limit is lower: about 99.8 at 2%, and 99.4 at 50%.
 - A sighting, from a `seen` line, rules out just what a failure on its build does, and doesn't otherwise shift the odds. It isn't a run, so it's in no count, nor in the estimated rate. Repeating it for a build changes nothing.
+- If no counted run ever fails, passes alone have to clear the builds before a sighting. A billion passes reach 99.997% against one older build, and 95% against about 1,800.
 - With a background rate, failures and sightings rule nothing out. Every build stays a suspect, and so does "no build has the bug", which starts at even odds.
 - Before any result, a broken build is expected to fail one run in three, with one chance in ten that its rate is below 1%.
 - If the oldest build is the culprit, it's shown with "(or earlier)".

@@ -56,6 +56,15 @@ The rows are alternatives, best first. The time is an average that includes the 
 
     A broken build fails about 1 run in 4.
 
+## If the hunt begins with a report
+If the test failed on some build, and nobody knows how many runs passed around it, write:
+
+    seen r108
+
+**Write `fail` for a run that you counted, along with every pass around it. Write `seen` for a failure that came to you because it failed,** such as a bug report or one red job in CI. Entered as `fail`, a report makes the bug look frequent, and builds are cleared too soon. Never write both for the same failure.
+
+A sighting rules out the later builds, as a failure would, and is failure enough for a verdict to blame its build. But it isn't a run, and says nothing about how often the bug appears. So until a counted run fails, it takes many more passes to clear a build. You may be told to test the reported build or a later one, when learning that rate is the quickest way forward, so list the later builds too.
+
 ## If the test was already flaky
 Without more to go on, one stray failure on an old build rules out every later one. If the test failed now and then before the regression, say how often:
 
@@ -72,6 +81,8 @@ Failures then rule nothing out, and only shift the odds. The newest build that a
     A broken build fails about 1 run in 3, counting the background.
     Put down to the background: 3 failures in 100 runs of cleared builds.
 
+A sighting then rules nothing out either, and leaves the odds as they were. It's one of those two failures, so the build still has to fail once in a counted run. If a verdict clears a build that has a sighting, it says so, as in `Put down to the background: the failure seen on b2.`
+
 Record every failure, whatever you think caused it, and expect more rounds of advice, since any failure ends a batch. Showing that no build has the bug is slow: at 2%, it takes about 4,000 runs of the newest build.
 
 ## The file and the options
@@ -85,6 +96,7 @@ Record every failure, whatever you think caused it, and expect more rounds of ad
 | `background PERCENT%` | How often the test fails without the bug, from `0%` to `50%`, with up to four decimals. The default is `0%`. |
 | `untestable BUILD...` | Builds that can't be tested. |
 | `pass BUILD [COUNT]`, `fail BUILD [COUNT]` | Results, which add up. A file may have a billion runs in all. |
+| `seen BUILD` | A reported failure, with no count of the runs around it. The build may be untestable, and repeating the line changes nothing. |
 
 Blank lines and lines that start with `#` are skipped. With no file, or `-`, it reads standard input.
 
@@ -104,15 +116,18 @@ A build that costs nothing to switch to, because it's in place or its switch is 
 These cover every run that gives advice, whatever numbers the C library returns. That a valid file gets advice at all is only tested.
 
 **Reading the file.** These proofs start from each line's words. Splitting a line into words, skipping comments, and reading a number, a time, a rate or a build's name and description from the words are only tested.
-- The builds are those of the `build` lines, in order. A build is untestable exactly if an `untestable` line names it.
+- The builds are those of the `build` lines, in order. A build is untestable exactly if an `untestable` line names it, and has a sighting exactly if a `seen` line does.
 - Each `pass` and `fail` line is counted once, for its own build. The times and the background rate are those that the lines give.
-- Two accepted files with the same lines give the same builds, totals, times and background rate, in whatever order the lines stand, so long as the `build` lines keep theirs.
+- Two accepted files with the same lines give the same builds, totals, sightings, times and background rate, in whatever order the lines stand, so long as the `build` lines keep theirs.
 - All the input that was read is parsed, and the advice is worked out from it and the command line's `--current` and `--confidence`.
 
-**Naming an answer.** These take each answer's chance as given. Working it out, and adding it up over a group of suspects, are only tested.
+**Weighing.** The results that are kept for each starting point are exactly the counted runs on that build and the later ones, with no sighting among them. Working out the odds and the rate from those is only tested.
+
+**Naming an answer.** These take each answer's chance as given. Working it out, and adding it up over a group of suspects, are only tested. Here a build's sighting counts as one failure.
 - A verdict has the confidence that was asked for, unless no other answer is possible.
 - An answer that has that confidence, and is likelier than any other, is named at once. The exception is one that lacks a failure on its newest build (two, with a background rate) or two passes just before it, and then a trial is asked for to confirm it.
 - A trial that confirms an answer is on a build that lacks those results, for an answer that has the confidence.
+- With no background rate, a trial that confirms an answer is never on a build that has a sighting.
 - A single pass never clears a build. Before a verdict clears the builds that are older than it, the newest of them has passed at least twice.
 - Unless it allows that no build has the bug, a verdict names builds only if the newest of them has failed. With a background rate, that build has failed at least twice.
 - With no background rate, no build that a verdict clears has failed. If it allows that no build has the bug, then none has failed. And it never leaves out a later start that's still possible.
@@ -126,18 +141,19 @@ These cover every run that gives advice, whatever numbers the C library returns.
 - The build that's in place costs nothing to switch to, and any other costs a time that the file gives for such a switch. That the most specific one applies is only tested.
 - No testable build is worth more than the first row's. A trial that confirms an answer isn't chosen by worth.
 
-**Printing.** The "Next" line has the name and the number of runs of the trial that was chosen, and "Likely culprit" is followed by the name of the verdict's build. If a verdict clears any build that has failed, the output ends with the "Put down to the background" line, made from the totals of all the cleared builds. That line's wording and the rest of the output are only tested.
+**Printing.** The "Next" line has the name and the number of runs of the trial that was chosen, and "Likely culprit" is followed by the name of the verdict's build. If a verdict clears any build that has a counted failure, the output ends with the "Put down to the background" line, made from the totals of all the cleared builds. If it clears any that has a sighting, the last line or the one before it is made from a list that has every such build's name. Those lines' wording and the rest of the output are only tested.
 
 ## What's only tested
-- The odds, each batch's figures, which switching time applies, and the later rows, against a slow model that tries 2,000 failure rates one by one, with and without a background rate. That model also checks the whole choice of trials against every batch on every testable build.
+- The odds, each batch's figures, which switching time applies, and the later rows, against a slow model that tries 2,000 failure rates one by one, with and without a background rate and sightings. That model also checks the whole choice of trials against every batch on every testable build.
 - The printed words. src/printed.tests reads back every name and figure that the command prints for hundreds of random files of up to 12 builds, and compares them with that model. Those runs use Stet's own math in place of the C library's.
 - That a file is accepted in any order, and gives the same output however its results are split among lines.
+- That sightings leave the remaining suspects' odds against one another as they were, and never raise the estimated rate.
 - That `background 0%` gives the same output as no such line.
 - The grid of rates, against an exact sum for up to 300 failures, and against 40-digit figures for nine results of a billion runs each.
 - The messages for mistakes, the exit codes, and the limits on `--confidence`.
-- That following the advice ends, and finds the culprit about as often as it says. test/hunts.py plays 240 hunts for planted bugs, 80 of them with a background rate.
+- That following the advice ends, and finds the culprit about as often as it says. test/hunts.py plays 280 hunts for planted bugs, 80 of them with a background rate and 40 that begin with a sighting.
 - That rounding error doesn't make a useless trial look worthwhile, with tens of thousands of builds or up to a billion failures.
-- Long histories. test/large.sh has one of 100,000 builds and a billion runs, whose advice takes a second or two. Another has a background rate and results on a thousand builds, and is as quick. With a background rate and results on all 100,000, it took from 1 to 20 seconds when timed by hand.
+- Long histories. test/large.sh has one of 100,000 builds and a billion runs, whose advice takes a second or two. Another has a background rate and results on a thousand builds, and is as quick, as is one with a sighting on every build. With a background rate and results on all 100,000, it took from 1 to 20 seconds when timed by hand.
 
 ## What's checked as it runs
 That a file has at most a billion runs, that a run takes some time, that no time is negative, and that the confidence is within its limits. The program isn't proved never to panic.
