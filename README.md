@@ -113,35 +113,40 @@ A batch's efficiency is the information that it's expected to give about the cul
 A build that costs nothing to switch to, because it's in place or its switch is `0s`, is shown with its longest batch that's over four fifths as efficient as its best. That saves you asking again after every run. It's still ranked by its worth, so it may stand above a row whose printed figures look better.
 
 ## What's proved
-These cover every run that gives advice, whatever numbers the C library returns. That a valid file gets advice at all is only tested.
+The rules below hold on every run that gives advice, whatever numbers the C library returns. They have three limits:
+- **No figure is proved right.** The chances, the failure rate, and each batch's time and bits are only tested, as is the list of batch sizes. The rules say what's done with those figures.
+- **Most of the printed output is only tested.** The rules are about the answer that the program works out. Only those under "Printing" are about what you see.
+- **No rule says that a verdict is the real culprit.** The program assumes that every build listed after the culprit has the bug too, and doesn't check that.
 
-**Reading the file.** These proofs start from each line's words. Splitting a line into words, skipping comments, and reading a number, a time, a rate or a build's name and description from the words are only tested.
+**Reading the file.** These proofs start from each line's words. Splitting a line into words, skipping comments, and reading a number, a time, a rate or a build's name and description from the words are only tested. So is that a valid file gets advice at all.
 - The builds are those of the `build` lines, in order. A build is untestable exactly if an `untestable` line names it, and has a sighting exactly if a `seen` line does.
 - Each `pass` and `fail` line is counted once, for its own build. The times and the background rate are those that the lines give.
-- Two accepted files with the same lines give the same builds, totals, sightings, times and background rate, in whatever order the lines stand, so long as the `build` lines keep theirs.
+- Reordering a file's lines changes none of that, so long as the `build` lines keep their order and both files are accepted.
 - All the input that was read is parsed, and the advice is worked out from it and the command line's `--current` and `--confidence`.
 
-**Weighing.** The results that are kept for each starting point are exactly the counted runs on that build and the later ones, with no sighting among them. Working out the odds and the rate from those is only tested.
+**Weighing.** The results that are kept for each suspect are exactly the counted runs on that build and the later ones. A sighting is never among them.
 
-**Naming an answer.** These take each answer's chance as given. Working it out, and adding it up over a group of suspects, are only tested. Here a build's sighting counts as one failure.
+**Naming an answer.** An answer is one suspect, or a group that no available test can separate. "No build has the bug" is a suspect too. A verdict names an answer, and clears the builds that are older than it. Here a build's sighting counts as one failure.
+- Suspects that no available test can separate are always in the same answer. Suspects that a test can separate never are.
 - A verdict has the confidence that was asked for, unless no other answer is possible.
-- An answer that has that confidence, and is likelier than any other, is named at once. The exception is one that lacks a failure on its newest build (two, with a background rate) or two passes just before it, and then a trial is asked for to confirm it.
-- A trial that confirms an answer is on a build that lacks those results, for an answer that has the confidence.
-- With no background rate, a trial that confirms an answer is never on a build that has a sighting.
-- A single pass never clears a build. Before a verdict clears the builds that are older than it, the newest of them has passed at least twice.
-- Unless it allows that no build has the bug, a verdict names builds only if the newest of them has failed. With a background rate, that build has failed at least twice.
-- With no background rate, no build that a verdict clears has failed. If it allows that no build has the bug, then none has failed. And it never leaves out a later start that's still possible.
-- With a background rate, every build stays in some group of suspects, and so does "no build has the bug".
-- Suspects that no available test can separate are never split, in the list of groups or in a verdict. Suspects that a test can separate are never joined.
+- A single pass never clears a build: the newest build that a verdict clears has passed at least twice. The older ones are cleared along with it, and need no passes of their own.
+- The newest build that a verdict names has failed, and with a background rate it has failed at least twice. A verdict that includes "no build has the bug" needs no failures.
+- An answer that has the confidence, and is likelier than any other, is named as soon as it has those passes and failures. Until then, you're asked for a trial to confirm it.
+- Such a trial is only asked for if an answer has the confidence, and is on a build that lacks those results. With no background rate, it's never on a build that has a sighting, though an ordinary trial may be.
+- With no background rate, a verdict never clears a build that has failed. If any build has failed, the oldest such build is the newest that the verdict names. If none has, the verdict includes "no build has the bug".
+- With a background rate, every build stays a suspect, and so does "no build has the bug".
 
-**Choosing a trial.** These take the list of batch sizes and each batch's figures as given. Those are only tested.
+**Choosing a trial.** A batch's efficiency is its bits per second, and a build's worth is the efficiency of its best batch.
 - A build that the file marks untestable is never chosen for a trial.
-- A build's worth is that of its most efficient batch, of all the sizes in that list. The batch that's offered is that efficient if there's a switch to pay for, and at least four fifths as efficient if there isn't.
-- Every trial, even one that confirms an answer, is the batch that's offered for its build, with the file's times and the build that's in place.
-- The build that's in place costs nothing to switch to, and any other costs a time that the file gives for such a switch. That the most specific one applies is only tested.
-- No testable build is worth more than the first row's. A trial that confirms an answer isn't chosen by worth.
+- No testable build is worth more than the one that you're told to test next, unless the trial is to confirm an answer.
+- Every size of batch is considered. If there's a switch to pay for, you're offered the build's most efficient batch. If there isn't, you're offered one that's at least four fifths as efficient.
+- A trial that confirms an answer is sized in the same way, and not by the results that the answer lacks.
+- Every trial is worked out from the file's times. The build that's in place costs nothing to switch to, and any other costs a time that the file gives for such a switch. That the most specific one applies is only tested.
 
-**Printing.** The "Next" line has the name and the number of runs of the trial that was chosen, and "Likely culprit" is followed by the name of the verdict's build. If a verdict clears any build that has a counted failure, the output ends with the "Put down to the background" line, made from the totals of all the cleared builds. If it clears any that has a sighting, the last line or the one before it is made from a list that has every such build's name. Those lines' wording and the rest of the output are only tested.
+**Printing.**
+- The "Next" line has the name and the number of runs of the trial that was chosen.
+- A verdict of a single build prints "Likely culprit" and that build's name. What's printed for any other verdict, and the list of suspects, are only tested.
+- If a verdict clears a build that has a counted failure, the output ends with a "Put down to the background" line. If it clears one that has a sighting, there's such a line for that too. Those lines are given the totals of all the cleared builds, and the name of each that has a sighting. That they print those correctly is only tested.
 
 ## What's only tested
 - The odds, each batch's figures, which switching time applies, and the later rows, against a slow model that tries 2,000 failure rates one by one, with and without a background rate and sightings. That model also checks the whole choice of trials against every batch on every testable build.
