@@ -64,3 +64,40 @@ These follow README.md or NOTES.md, but could hurt a user. Each has `run 30s`, `
 - Odd text: a byte order mark, CR LF, tabs, NUL, escape codes, right-to-left and wide names, names that start with `#` or `-`, comments after a line, and the edges of counts, times, rates and `--confidence`.
 - A link, a pipe, a folder, an empty file, the same file twice over, its own output as input, a full disk, and closed input or output.
 - Size: a million builds took 8 s. A background rate with results on each of 100,000 builds took 1 to 3 s. Five million result lines, a million `switch` lines and 200,000 sightings each took under a second.
+
+## 2027-01-08, second review, of 1cf90df
+This looked where the first didn't: which trial is best, uneven switching times, a misjudged background rate, and moving the program. It found one cosmetic bug. The first case for the owner matters more. The code hasn't changed, so the two bugs above are still open.
+
+Each input has `run 30s` and `switch 5m`, unless it says otherwise.
+
+### Bug
+**With no background rate, a tie between suspects can be listed newer first.** This is cosmetic, and rare: 1 of 5,190 random files with an exact tie.
+
+Take the builds b0 to b6, with `untestable b0 b1 b5` and `pass b4`.
+
+- **Right answer:** `b0 (or earlier) to b2` comes before `b5 to b6`, since NOTES.md says "older first in a tie". One pass leaves each of b0 to b4 two thirds as likely as a later build, so those three builds weigh exactly as much as those two.
+- **What it did:** it listed `16.2%  b5 to b6` above `16.2%  b0 (or earlier) to b2`.
+
+### For the owner to decide
+These follow README.md or NOTES.md, but could hurt a user. Simulated hunts follow the advice, and have 16 builds unless they say otherwise.
+
+1. **README.md's way to measure the background rate is too rough for a bug that only doubles it.** It says to run a trusted build "until it has failed ten times or so", which is often 30% out, and the program takes the figure as exact.
+   - I played 200 hunts with a true background of 10% and a bug of 10%, measuring the rate that way each time. Of 169 verdicts that claimed 95%, 132 were right, or 78%. The other 31 hunts had no verdict after 600 rounds. Given the true rate, 188 of 200 were right. A bug of 20% over a background of 2% came to no harm.
+   - For one file, take b0 to b2 with `pass b0 1800`, `fail b0 200`, `pass b1 900`, `fail b1 100`, `pass b2 243` and `fail b2 57`. That's 10%, 10% and 19%. `background 10%` gives `Likely culprit (>99.9%): b2`. `background 7%`, from ten failures in 143 runs, gives `Likely culprit (>99.9%): b0 (or earlier)`.
+   - README.md says to guess high, but not that its own recipe needs a margin. Should it ask for more failures, or say how much to add?
+2. **A report on an untestable newest build can take weeks to confirm, if that build is the culprit.** With `seen b15` and `untestable b15`, it took 78,247 passes, or 27 days. With 64 builds it took 1.4 million passes. When b15 could be tested, and failed 1 run in 10, it took 2 hours on average. README.md only says "many more passes". Should the advice say how far off a verdict is, or that testing the reported build would be quicker?
+3. **A confidence that can't be reached is accepted, and pursued without a warning.** With no bug and `--confidence 99.999`, it asked for batches of up to a million runs for 1,051 rounds, until the file was refused for having over a billion. With `background 2%`, 99.9 is already out of reach. Only NOTES.md gives those limits.
+4. **With a background rate, one failure on an untestable newest build all but blames it.** Two builds, `background 0.1%`, `pass b0 20`, `untestable b1` and `fail b1` give `Likely one of these (98.6%)`, with b1 at 98.0% and "no build has the bug" at 0.6%. NOTES.md exempts such an answer from needing failures, but it reads like what rule 8 forbids.
+5. **With no background line, one stray failure gives "100%" against all the other results.** b0 to b2 with `pass b0 1000`, `fail b0`, `pass b1 1000`, `fail b2 50` and `pass b2 50` give `Likely culprit (100%): b0 (or earlier)`. README.md warns of this, but the output doesn't. Should it suggest a `background` line when the rates differ so much?
+6. **With a background rate and a quick test, the batches are tiny.** With `run 10ms`, `background 2%` and a bug of 10%, the median hunt took 86 rounds of advice and the longest 276, against 6 and 13 with no background. No batch was over 50 runs, or half a second. README.md only says "expect more rounds".
+7. **A result can vanish into a description.** If the file ends in `build b Second` with no newline, appending as README.md does makes that `build b Secondfail a`. In my case the verdict went from `a` at 100% to `b` at 99.8%. The program can't tell, so at most README.md could warn of it.
+
+### What else I tried, and found sound
+- The choice of trials, for 4,000 random files of up to 8 builds, against a model of my own. 3,360 of them asked for a trial. They had all three kinds of switch, free switches, `--current`, sightings, untestable builds and background rates. Every row's build, its rank and its size of batch agreed, as did the number of rows.
+- The order of the suspects in 20,000 small files, against exact fractions. Only the file above differed.
+- About 3,500 simulated hunts in all. Builds that are cheap to switch to, among others that cost an hour, added rounds but no testing time. Switches from `0s` to `1h`, runs from `10ms` to `10m`, and a confidence of 99.9999 all led to a verdict when there was a bug.
+- README.md's worked example, its 4,000 runs at 2%, and NOTES.md's figures for a billion passes.
+- Running the program through a link, from the PATH, from another folder and with an empty environment. If it's renamed, or lacks main.foreign, it says which folder it needs.
+- A terminal, a slow named pipe, non-blocking input and output, a file name that isn't UTF-8, and README.md's file cut short at every byte. None gave a panic.
+- 21 ways to write a time. The unclear ones, such as `5M`, `P1M`, `1,5s` and `1:30`, are refused.
+- 100,000 builds with a quarter to a half of them untestable in one stretch, which took under a second.
