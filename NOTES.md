@@ -1,9 +1,5 @@
 # Notes
 
-## Open questions
-1. With a background rate, should a sighting by itself be enough to blame a build? The ticket for `seen` calls it "failure enough", but rule 8 says that no change is blamed on a single failure. Rule 8 is kept: the sighting is one of the two failures, and one counted failure is still asked for.
-2. With a background rate, how should a verdict show a sighting on a build that it clears? That ticket keeps sightings out of the counts, but rule 8 says that no such failure is hidden. For now they get a line of their own, such as `Put down to the background: the failure seen on b1.`
-
 ## Rules that must always hold
 1. The same results give the same advice, in whatever order I enter them.
 2. A single pass never clears a build, whatever the odds.
@@ -26,7 +22,7 @@
 - If the oldest build is the culprit, it's shown with "(or earlier)".
 - Results and sightings on an untestable build still count, since it may have been testable once.
 - If an answer is likely enough but lacks a second pass just before it, or a failure of its own, the advice is to test that build, whatever the switch costs. With a background rate it needs two failures, both on the newest build that it blames. A sighting on that build is one such failure. If it lacks both, the failures come first. An answer that allows "no build has the bug" needs no failures.
-- A verdict clears the builds that are older than all that it names, or every build if it names none. If those have any counted failures, untestable builds included, its last line counts their failures and their runs. If any has a sighting, a line before that names each such build, oldest first.
+- A verdict clears the builds that are older than all that it names, or every build if it names none. If those have any counted failures, untestable builds included, its last line counts their failures and their runs. If any has a sighting, a line before that names each such build, oldest first, as in `Put down to the background: the failure seen on b1.`
 - If no test could change the answer, it's given at once, even with no results.
 - A batch has 1, 2, 3 or 5 times a power of ten runs, up to a million.
 - A batch that would teach less than a trillionth of a bit counts as teaching nothing, in rules 6 and 7 too.
