@@ -2,11 +2,14 @@
 """Runs README.md's git commands on histories with merges, and gives their lists to $PROGRAM."""
 import os
 import pathlib
+import random
 import re
 import subprocess
 
 README = (pathlib.Path(__file__).resolve().parent.parent / "README.md").read_text()
-LIST_BUILDS = re.findall(r"git log [^`\n]*", README)[0]
+
+# The first lists the builds, and the second lists the commits that a merge brought in.
+COMMANDS = re.findall(r"git log [^`\n]*", README)
 MAX_ROUNDS = 50
 
 # None of the user's own settings for git apply.
@@ -60,10 +63,39 @@ def try_side_branch():
     for number in range(1, 5):
         side = commit(f"s{number}", 1 + number, side)
     commit("merge", 7, commit("docs", 6, bug), side)
-    lines = shell(LIST_BUILDS)
+    lines = shell(COMMANDS[0])
     named = blamed(lines, bug)
     assert named == bug, f"{named} was blamed among:\n{lines}"
 
 
+def tracked_down(lines, culprit, merge=None):
+    """Hunts as README.md says, and goes on into each merge that's blamed."""
+    builds = builds_in(lines)
+    for position, build in enumerate(builds):
+        assert contents(build) >= set(builds[:position]), f"{build} lacks an earlier one:\n{lines}"
+    named = blamed(lines, culprit)
+    if named == merge or len(shell(f"git rev-parse {named}^@").split()) < 2:
+        return named
+    brought_in = shell(COMMANDS[1].replace("MERGE", named))
+    return tracked_down(f"{brought_in}\nbuild {named}".strip(), culprit, named)
+
+
+def try_random_history(rng):
+    """Three branches merge one another in any direction, and their clocks disagree."""
+    tips = [commit("base", 0)] * 3
+    for number in range(14):
+        branch, other = rng.sample(range(len(tips)), 2)
+        parents = [tips[branch]]
+        if rng.random() < 0.4 and tips[other] not in contents(tips[branch]):
+            parents.append(tips[other])
+        tips[branch] = commit(f"c{number}", number + rng.randrange(5), *parents)
+    head = commit("last", 20, commit("joined", 19, *tips[:2]), tips[2])
+    for culprit in sorted(contents(head)):
+        named = tracked_down(shell(COMMANDS[0]), culprit)
+        assert named == culprit, f"{named} was blamed for {culprit}"
+
+
 shell("git init")
 try_side_branch()
+for seed in range(8):
+    try_random_history(random.Random(seed))
