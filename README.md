@@ -56,6 +56,17 @@ The rows are alternatives, best first. The time is an average that includes the 
 
     A broken build fails about 1 run in 4.
 
+## Listing the builds
+**Each build has to contain all the earlier ones,** however you make the list. The program can't check that. If a commit from a side branch stands after a bug that it doesn't contain, its passes clear the real culprit, and an innocent change is blamed. This writes a list that's safe, in which a merge stands for all that it brought in:
+
+    git log --first-parent --reverse --format='build %h %s'
+
+If a merge is blamed, go on with a hunt among the commits that it brought in. Start a new file with these builds, putting the merge's hash for `MERGE`:
+
+    git log --first-parent --reverse --format='build %h %s' 'MERGE^1..MERGE^2'
+
+Add the merge itself as the last build, with the results that you have for it. If it's blamed again, the bug comes from putting the two branches together. If another merge is blamed, go into that one in the same way. For a merge of more than two branches, also try `MERGE^3` in place of `MERGE^2`, and so on.
+
 ## If the hunt begins with a report
 If the test failed on some build, and nobody knows how many runs passed around it, write:
 
@@ -88,7 +99,7 @@ Record every failure, whatever you think caused it, and expect more rounds of ad
 ## The file and the options
 | Line | Meaning |
 |-|-|
-| `build NAME [DESCRIPTION]` | One for each build, oldest first. `git log --reverse --format='build %h %s'` writes them. |
+| `build NAME [DESCRIPTION]` | One for each build, oldest first. Each has to contain all the earlier ones. See "Listing the builds". |
 | `run TIME` | How long one test takes, such as `250ms` or `1h30m`. Required. |
 | `switch TIME` | How long it takes to change builds. Required, and may be `0s`. |
 | `switch TO TIME` | The same, for a switch to one build. |
@@ -157,6 +168,7 @@ The rules below hold on every run that gives advice, whatever numbers the C libr
 - The grid of rates, against an exact sum for up to 300 failures, and against 40-digit figures for nine results of a billion runs each.
 - The messages for mistakes, the exit codes, and the limits on `--confidence`.
 - That following the advice ends, and finds the culprit about as often as it says. test/hunts.py plays 280 hunts for planted bugs, 80 of them with a background rate and 40 that begin with a sighting.
+- That the git commands above lead to the commit with the bug. test/git_lists.py runs them on random histories with merges, and needs git.
 - That rounding error doesn't make a useless trial look worthwhile, with tens of thousands of builds or up to a billion failures.
 - Long histories. test/large.sh has one of 100,000 builds and a billion runs, whose advice takes a second or two. Another has a background rate and results on a thousand builds, and is as quick, as is one with a sighting on every build. With a background rate and results on all 100,000, it took from 1 to 20 seconds when timed by hand.
 
