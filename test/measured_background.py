@@ -34,6 +34,19 @@ def doubled_on_b2(rng):
     return 2, advice(measured(rng, 0.1), [(200, 2000), (100, 1000), (57, 300)])
 
 
+def any_weak_bug(rng):
+    """The less that a bug adds to the background, the more a rough rate matters."""
+    background = rng.choice([0.01, 0.02, 0.05, 0.1, 0.2])
+    broken_rate = background * rng.uniform(1.8, 2.5)
+    culprit = rng.randrange(4, 12)
+
+    # Most of the runs are on sound builds, which a low rate makes look broken.
+    runs = round(rng.uniform(30, 60) / background)
+    rates = [background] * culprit + [broken_rate]
+    results = [(sum(rng.random() < rate for _ in range(runs)), runs) for rate in rates]
+    return culprit, advice(measured(rng, background), results)
+
+
 def check(hunt):
     """`hunt` returns the culprit, and the advice that was given."""
     rng = random.Random(1)
@@ -48,3 +61,4 @@ def check(hunt):
 
 
 check(doubled_on_b2)
+check(any_weak_bug)
