@@ -81,7 +81,9 @@ Without more to go on, one stray failure on an old build rules out every later o
 
     background 2%
 
-To find that rate, look at the test's history from well before the trouble began, such as its CI logs, and divide its failures by its runs. Count each retry as a run, and count the failures that a retry covered up. With no such history, run a build that you trust, older than any in the hunt, until it has failed ten times or so.
+To find that rate, look at the test's history from well before the trouble began, such as its CI logs, and divide its failures by its runs. Count each retry as a run, and count the failures that a retry covered up. With no such history, run a build that you trust, older than any in the hunt, until it has failed a hundred times.
+
+**Either way, count a hundred failures,** unless the test now fails over ten times as often as before. In that case, ten or so will do. The program takes your figure as exact, and one that rests on ten failures is often 30% out.
 
 **It's safer to guess high than low.** A rate that's too low makes ordinary failures look like the bug, and can blame the wrong change. One that's a little high mostly costs more runs. But keep it well below how often the test fails now, or the bug itself will pass for background.
 
@@ -169,6 +171,7 @@ The rules below hold on every run that gives advice, whatever numbers the C libr
 - The messages for mistakes, the exit codes, and the limits on `--confidence`.
 - That following the advice ends, and finds the culprit about as often as it says. test/hunts.py plays 280 hunts for planted bugs, 80 of them with a background rate and 40 that begin with a sighting.
 - That the git commands above lead to the commit with the bug. test/git_lists.py runs them on random histories with merges, and needs git.
+- That a background rate that's measured to a hundred failures is good enough for a bug that about doubles it. test/measured_background.py tries 400 such measurements.
 - That rounding error doesn't make a useless trial look worthwhile, with tens of thousands of builds or up to a billion failures.
 - Long histories. test/large.sh has one of 100,000 builds and a billion runs, whose advice takes a second or two. Another has a background rate and results on a thousand builds, and is as quick, as is one with a sighting on every build. With a background rate and results on all 100,000, it took from 1 to 20 seconds when timed by hand.
 
