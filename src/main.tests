@@ -585,6 +585,30 @@ test "with a background rate, a verdict doesn't hide a sighting on a build that 
   expect_advice(flaky_hunt(6, "2%", results), "", expected)
 }
 
+test "of two groups that are exactly as likely, the older is listed first" with scenarios {
+  expected = """
+    Next: test b6 up to 10 times, and stop if it fails.
+
+    Best trials for the time:
+      build  runs  time  may fail  bits gained
+      b6       10  9.0m     28.4%        0.464
+      b4       10  9.4m     16.5%        0.387
+      b3       10  9.6m     13.2%        0.356
+
+    Suspects:
+      56.8%  (no build has the bug)
+      16.2%  b0 (or earlier) to b2: 3 suspects that no available test can separate
+      16.2%  b5 to b6: 2 suspects that no available test can separate
+       5.4%  b3
+       5.4%  b4
+
+    No failure has been recorded, so the bug may just be rare.
+
+    """
+  input = plain_hunt(7, "untestable b0 b1 b5\npass b4")
+  expect_advice(input, "", expected)
+}
+
 type BuildNumber = Int where 101 <= it <= 108
 data Run { build: BuildNumber, passes: u8, has_failed: Bool }
 
