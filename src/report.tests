@@ -1,5 +1,8 @@
+import random { Rng }
 import ./background { Background, no_background }
 import ./hunt
+import ./libm { Libm }
+import ./samples { StdMath }
 
 fn hunt_with(lines: Str) -> Hunt { hunt.parse("run 1s\nswitch 1s\nbuild a\nbuild b\n{lines}") }
 
@@ -57,6 +60,70 @@ test "equal chances are listed older first, though rounding tells them apart" {
   for start, row in suspect_table(input, odds).lines()[1..].first_items(5) {
     expect row.ends_with("%  {start_name(input, start)}")
   }
+}
+
+// Expects the groups to be listed by the exact weights of their starts, and older first in a tie.
+fn expect_listed_by(input: Hunt, weight: fn(Size) -> Int) {
+  weights = List.filled_by(input.builds.size + 1, start => weight(start))
+  ranked = suspects.groups(input.builds, input.background)
+    .sorted_by(group => (-weights[group.first..group.last + 1].sum(), group.first))
+  rows = suspect_table(input, belief.weigh(input.builds, input.background)).lines()
+  for at, group in ranked.first_items(5) {
+    expect rows[1 + at].ends_with("%  {describe_group(input, group)}")
+  }
+}
+
+// The builds are b0 and up, and about half of them are untestable.
+fn patchy_hunt(edit rng: Rng, count: Size, results: Str) -> Hunt {
+  var lines = "run 1s\nswitch 1s\n{results}\n"
+  for build in 0..count {
+    lines += "build b{build}\n"
+    if rng.below(2) == 0 { lines += "untestable b{build}\n" }
+  }
+
+  hunt.parse(lines)
+}
+
+test "suspects are in the order of their exact odds, however many runs there were" {
+  set_time_limit(120s)
+  var rng = random.new(u64(each(0..1000)))
+  count = 4 + rng.below(9)
+  passed = rng.below(count - 1)
+
+  // These counts make one more pass about 2/3 or 4/5 likely, and often exactly so, which ties
+  // groups of different sizes.
+  failures = 1 + rng.below(10.pow(rng.below(9)))
+  tying_passes = if rng.below(2) == 0 { 2 * failures } else { 4 * failures + 1 }
+  passes = tying_passes + if failures < 1_000_000 { rng.below(3) - 1 } else { 0 }
+  results = "pass b{passed}\nfail b{count - 1} {failures}\npass b{count - 1} {passes}"
+  expect_listed_by(patchy_hunt(edit rng, count, results), start => {
+    if start <= passed { 2 * passes + 2 } else { 2 * passes + 2 * failures + 3 }
+  })
+}
+
+test "they're in that order with a background rate too" with Libm = StdMath {} {
+  var rng = random.new(u64(each(0..200)))
+  count = 4 + rng.below(9)
+  failed = rng.below(count)
+
+  // A broken build is expected to fail a third of the runs that escape the background, which here
+  // makes it a whole number of times as likely to fail as a sound one.
+  percent = [1, 4, 10, 25][rng.below(4)]
+  input = patchy_hunt(edit rng, count, "background {percent}%\nfail b{failed}")
+  expect_listed_by(input, start => {
+    if start <= failed {
+      100 + 2 * percent
+    } else if start < count {
+      3 * percent
+    } else {
+      3 * percent * count
+    }
+  })
+}
+
+test "the least that one pass can shift the odds isn't taken for a tie" {
+  input = hunt_with("pass a\npass b 999999998\n{each("seen", "fail")} b")
+  expect_listed_by(input, start => start)
 }
 
 // The lines that a verdict on these starts has after the one about the rate.
