@@ -27,7 +27,7 @@
 - A batch has 1, 2, 3 or 5 times a power of ten runs, up to a million.
 - A batch that would teach less than a trillionth of a bit counts as teaching nothing, in rules 6 and 7 too.
 - A tie in worth goes to the older build. At most three rows are shown, and a later one only if its worth is over half of the first's.
-- At most five groups of suspects are listed, older first in a tie, and the rest are added up. With a background rate, chances that agree to about twelve digits are a tie.
+- At most five groups of suspects are listed, older first in a tie, and the rest are added up. Chances that differ by no more than rounding error are a tie. With a background rate they have to agree to twelve digits. With none it's eleven, falling to five as the failures near a billion.
 - A chance is never rounded to 0% or 100%. A verdict says 100% only if failures, sightings and untestable builds leave no other answer. With a background rate, that's only if no build is testable.
 - The failure rate is an estimate, and is rounded to a whole number: "about 1 run in N" below a half, and "about N% of its runs" from there up, which may be 100%.
 - With a sighting but no counted failure, there's no estimate, with or without a background rate. The line says `A failure was seen, but no counted run has failed yet.`

@@ -164,6 +164,7 @@ The rules below hold on every run that gives advice, whatever numbers the C libr
 ## What's only tested
 - The odds, each batch's figures, which switching time applies, and the later rows, against a slow model that tries 2,000 failure rates one by one, with and without a background rate and sightings. That model also checks the whole choice of trials against every batch on every testable build.
 - The printed words. src/printed.tests reads back every name and figure that the command prints for hundreds of random files of up to 12 builds, and compares them with that model. Those runs use Stet's own math in place of the C library's.
+- The order of the suspects, ties included, against exact odds.
 - That a file is accepted in any order, and gives the same output however its results are split among lines.
 - That sightings leave the remaining suspects' odds against one another as they were, and never raise the estimated rate.
 - That `background 0%` gives the same output as no such line.

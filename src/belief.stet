@@ -89,6 +89,31 @@ pub fn Belief.chance_of(self, group: Group) -> F64 {
   math.exact_sum(@starts_in(group).map(start => start.chance))
 }
 
+// Chances that are really equal may differ in their last digits, so this allows for rounding error.
+pub fn Belief.is_likelier(self, chance: F64, other: F64) -> Bool {
+  chance > other * (1.0 + @rounding_error())
+}
+
+// As a share of a chance. With no background rate, the logarithms behind the chances grow with the
+// failures, and so does their error. One pass still shifts the odds by at least 50 times as much.
+fn Belief.rounding_error(self) -> F64 {
+  if @background.is_zero() { 1e-11 + 2e-14 * F64(@starts[0].since.failures) } else { 1e-12 }
+}
+
+// Puts the likeliest groups first, and the older first in a tie.
+pub fn Belief.rank(self, groups: [Group]) -> List<Group> {
+  var ranked = groups.sorted_by(group => -@chance_of(group)), done = 0
+  while done < ranked.size {
+    best = @chance_of(ranked[done])
+    var end = done + 1
+    while end < ranked.size and not @is_likelier(best, @chance_of(ranked[end])) { end += 1 }
+    ranked[done..end].sort_by(group => group.first)
+    done = end
+  }
+
+  ranked
+}
+
 // The expected share of a broken build's runs that fail, for any cause, if some build is broken.
 // It's only meaningful once a counted run has failed.
 pub fn Belief.failure_rate(self) -> F64 {

@@ -130,8 +130,7 @@ fn trial_table(hunt: Hunt, best: [Trial]) -> Text {
 }
 
 fn suspect_table(hunt: Hunt, belief: Belief) -> Text {
-  ranked = suspects.groups(hunt.builds, belief.background)
-    .sorted_by(group => -comparable(belief, belief.chance_of(group)))
+  ranked = belief.rank(suspects.groups(hunt.builds, belief.background))
   var rows = List<List<Text>>()
   for group in ranked.first_items(max_groups_shown) {
     rows.push(["", percent(belief.chance_of(group)), describe_group(hunt, group)])
@@ -157,7 +156,7 @@ fn rate_line(hunt: Hunt, belief: Belief) -> Text {
   }
 
   if belief.starts.get(hunt.builds.size) is some(no_bug)
-      and comparable(belief, no_bug.chance) > 0.5 {
+      and belief.is_likelier(no_bug.chance, 0.5) {
     return "The failures so far may all be background.\n"
   }
 
@@ -168,14 +167,6 @@ fn rate_line(hunt: Hunt, belief: Belief) -> Text {
   }
 
   "A broken build fails about 1 run in {(1.0 / rate).to_fixed(0)}{ending}.\n"
-}
-
-// With a background rate, chances that are really equal come from different grids, and differ in
-// their last digits. This keeps about twelve digits, so that a tie is still a tie.
-fn comparable(belief: Belief, chance: F64) -> F64 {
-  if belief.background.is_zero() { return chance }
-  (fraction, exponent) = chance.frexp()
-  fraction.ldexp(40).round().ldexp(exponent - 40)
 }
 
 fn describe_group(hunt: Hunt, group: Group) -> Text {
