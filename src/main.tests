@@ -376,12 +376,12 @@ test "a failure may just be background" with scenarios {
 
 test "a likely culprit that has failed once is asked for a second failure" with scenarios {
   expected = """
-    Next: test b2 up to 20 times, and stop if it fails.
+    Next: test b2 up to 2 times, and stop if it fails.
     One answer is likely enough, but it can't be named without more results from this build.
 
     Best trials for the time:
-      build  runs  time  may fail  bits gained
-      b2       20  1.4m     96.5%        0.201
+      build  runs   time  may fail  bits gained
+      b2        2  46.5s     68.1%        0.063
 
     Suspects:
       96.1%  b2
@@ -528,12 +528,12 @@ test "a sighting may be on an untestable build" with scenarios {
 
 test "a single pass doesn't clear the build before a sighting" with scenarios {
   expected = """
-    Next: test b0 up to 10 times, and stop if it fails.
+    Next: test b0 once.
     One answer is likely enough, but it can't be named without more results from this build.
 
     Best trials for the time:
       build  runs  time  may fail  bits gained
-      b0       10  9.2m     24.5%        0.418
+      b0        1  5.5m      8.0%        0.113
 
     Suspects:
       60.0%  b1
@@ -607,6 +607,67 @@ test "of two groups that are exactly as likely, the older is listed first" with 
     """
   input = plain_hunt(7, "untestable b0 b1 b5\npass b4")
   expect_advice(input, "", expected)
+}
+
+test "a trial that waits for a rare failure has a fair chance of it" with scenarios {
+  expected = """
+    Next: test b1 up to 50 times, and stop if it fails.
+    One answer is likely enough, but it can't be named without more results from this build.
+
+    Best trials for the time:
+      build  runs   time  may fail  bits gained
+      b1       50  20.8m     63.5%        0.000
+
+    Suspects:
+      >99.9%  b0 (or earlier) to b1: 2 suspects that no available test can separate
+       <0.1%  (no build has the bug)
+
+    A broken build fails about 1 run in 49, counting the background.
+
+    """
+  input = flaky_hunt(2, "0.1%", "untestable b0\nfail b0 20\npass b0 980")
+  expect_advice(input, "", expected)
+}
+
+test "so does one that waits for the failure that a sighting still needs" with scenarios {
+  expected = """
+    Next: test b1 up to 5 times, and stop if it fails.
+    One answer is likely enough, but it can't be named without more results from this build.
+
+    Best trials for the time:
+      build  runs  time  may fail  bits gained
+      b1        5  6.9m     55.5%        0.000
+
+    Suspects:
+      >99.9%  b0 (or earlier) to b1: 2 suspects that no available test can separate
+       <0.1%  (no build has the bug)
+
+    A broken build fails about 1 run in 7, counting the background.
+
+    """
+  input = flaky_hunt(2, "2%", "untestable b0\nfail b0 30\npass b0 170\nseen b1")
+  expect_advice(input, "", expected)
+}
+
+test "an answer that lacks one pass is asked for just one" with scenarios {
+  expected = """
+    Next: test b0 once.
+    One answer is likely enough, but it can't be named without more results from this build.
+
+    Best trials for the time:
+      build  runs   time  may fail  bits gained
+      b0        1  30.0s     <0.1%        0.000
+
+    Suspects:
+      97.6%  b1 to b41: 41 suspects that no available test can separate
+       2.4%  b0 (or earlier)
+
+    A broken build fails about 1 run in 801.
+
+    """
+  gap = List.filled_by(40, at => "b{at + 1}").join(" ")
+  input = plain_hunt(42, "untestable {gap}\npass b0 1\nfail b41 2\npass b41 2000")
+  expect_advice(input, "--current b0", expected)
 }
 
 type BuildNumber = Int where 101 <= it <= 108
