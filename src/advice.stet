@@ -80,10 +80,17 @@ pub fn advise(
     }
   }
 
-  // A trial only confirms an answer that's likely enough, and is on a build that lacks results.
+  // A trial only confirms an answer that's likely enough. It's on a build that lacks results, and
+  // is the right size to get them.
   claim if result is :confirm(trial) {
     any group in suspects.groups(builds, belief.background) {
-      belief.chance_of(group) >= confidence and lacks_results(builds, belief, group, trial.build)
+      belief.chance_of(group) >= confidence
+        and lacks_results(builds, belief, group, trial.build)
+        and if trial.build < group.first {
+          builds[trial.build].tally.passes + trial.runs == 2
+        } else {
+          trial.failure_chance >= belief.chance_of(group) / 2.0 or trial.runs == 1_000_000
+        }
     }
   }
 

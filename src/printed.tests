@@ -37,9 +37,9 @@ pub fn expect_as_modeled(hunt: SmallHunt, output: Str) -> Answer {
   rows = read_trials(hunt, worlds, sections[1])
   expect sections[0][0] == next_line(rows[0])
 
-  prospects = model.every_prospect(hunt.builds, worlds)
-  switches = List.filled_by(hunt.builds.size, build => switch_to(hunt, build))
   if sections[0].size == 1 {
+    prospects = model.every_prospect(hunt.builds, worlds)
+    switches = List.filled_by(hunt.builds.size, build => switch_to(hunt, build))
     expect leader.chance < hunt.confidence / 100.0 + model_error
     model.expect_best_trials(hunt.builds, prospects, switches, rows)
     return :explore
@@ -48,9 +48,25 @@ pub fn expect_as_modeled(hunt: SmallHunt, output: Str) -> Answer {
   // The build that lacks results is the only one on offer.
   expect sections[0][1].starts_with("One answer is likely enough")
   expect leader.chance > hunt.confidence / 100.0 - model_error
-  offered = List.filled_by(hunt.builds.size, build => Build { is_testable: build == lacking })
-  model.expect_best_trials(offered, prospects, switches, rows)
+  expect rows.size == 1 and rows[0].build == lacking
+  expect_confirming_size(hunt, worlds, leader, rows[0])
   :confirm
+}
+
+// A build before the answer is asked for the passes that it lacks. One inside it is asked for the
+// smallest batch that has half of the answer's chance of failing, or else the largest.
+fn expect_confirming_size(hunt: SmallHunt, worlds: [World], answer: Suspects, trial: Trial) {
+  if not answer.starts.has(trial.build) {
+    expect trial.runs == 2 - hunt.builds[trial.build].tally.passes
+    return
+  }
+
+  half = answer.chance / 2.0
+  expect model.batch_sizes().has(trial.runs)
+  expect trial.failure_chance > half - model_error or trial.runs == 1_000_000
+  for runs in model.batch_sizes().filter(size => size < trial.runs) {
+    expect model.prospect(hunt.builds, worlds, trial.build, runs).failure_chance < half + model_error
+  }
 }
 
 fn groups_of(builds: [Build], worlds: [World]) -> List<Suspects> {
