@@ -11,7 +11,7 @@
 8. With a background rate, no change is blamed on a single failure, and no verdict hides a failure on a build that it clears.
 9. `background 0%` gives the same advice as no such line. "A background rate" means one above 0%.
 10. A sighting never makes the bug look more frequent, as a counted failure would: the suspects that it leaves keep their odds against one another.
-11. A file with no `seen` line gets the same advice as it did before there were such lines.
+11. A trial that confirms an answer never asks for more passes than the answer lacks.
 
 ## Other rules
 - The builds start out equally suspect. Until a failure is counted or seen, it's even odds that none of them has the bug, and enough passes end the hunt with that answer, at a confidence of up to 99.997. With failures at just the background rate, that limit is lower: about 99.8 at 2%, and 99.4 at 50%.

@@ -125,6 +125,8 @@ A batch's efficiency is the information that it's expected to give about the cul
 
 A build that costs nothing to switch to, because it's in place or its switch is `0s`, is shown with its longest batch that's over four fifths as efficient as its best. That saves you asking again after every run. It's still ranked by its worth, so it may stand above a row whose printed figures look better.
 
+A trial that confirms an answer, which is likely enough but still lacks results, is sized by what it lacks, whatever the switch costs. For passes, you're asked for just the one or two. For a failure, you're asked for the smallest batch whose chance of failing is at least half of the answer's chance, or the largest if there's none.
+
 ## What's proved
 The rules below hold on every run that gives advice, whatever numbers the C library returns. They have three limits:
 - **No figure is proved right.** The chances, the failure rate, and each batch's time and bits are only tested, as is the list of batch sizes. The rules say what's done with those figures.
@@ -152,8 +154,8 @@ The rules below hold on every run that gives advice, whatever numbers the C libr
 **Choosing a trial.** A batch's efficiency is its bits per second, and a build's worth is the efficiency of its best batch.
 - A build that the file marks untestable is never chosen for a trial.
 - No testable build is worth more than the one that you're told to test next, unless the trial is to confirm an answer.
-- Every size of batch is considered. If there's a switch to pay for, you're offered the build's most efficient batch. If there isn't, you're offered one that's at least four fifths as efficient.
-- A trial that confirms an answer is sized in the same way, and not by the results that the answer lacks.
+- Every size of batch is considered. In an ordinary trial, if there's a switch to pay for, you're offered the build's most efficient batch. If there isn't, you're offered one that's at least four fifths as efficient.
+- A trial that confirms an answer asks for exactly the passes that the answer lacks. If it's for a failure, its chance of failing is at least half of the answer's chance, or else it has a million runs, and no smaller batch has such a chance.
 - Every trial is worked out from the file's times. The build that's in place costs nothing to switch to, and any other costs a time that the file gives for such a switch. That the most specific one applies is only tested.
 
 **Printing.**

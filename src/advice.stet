@@ -89,7 +89,12 @@ pub fn advise(
         and if trial.build < group.first {
           builds[trial.build].tally.passes + trial.runs == 2
         } else {
-          trial.failure_chance >= belief.chance_of(group) / 2.0 or trial.runs == 1_000_000
+          (may_well_fail(trial, belief.chance_of(group)) or trial.runs == 1_000_000)
+            and any trials.every_batch(_, _, _, _, _) returned options {
+              every option in options {
+                option.runs >= trial.runs or not may_well_fail(option, belief.chance_of(group))
+              }
+            }
         }
     }
   }
@@ -99,8 +104,14 @@ pub fn advise(
     identical((planned, odds, times, in_place), (builds, belief, costs, current))
   }
 
+  claim before trials.every_batch(planned, odds, times, in_place, _) {
+    identical((planned, odds, times, in_place), (builds, belief, costs, current))
+  }
+
   claim if result is :confirm(trial) {
-    any trials.best_of_each(_, _, _, _) returned offers { is_offered(offers, trial) }
+    any trials.every_batch(_, _, _, _, _) returned options {
+      any option in options { identical(option, trial) }
+    }
   }
 
   // No build is worth more than the first row's, and its trial has that worth if it pays to switch.
@@ -124,9 +135,13 @@ pub fn advise(
   }
 
   build = build_to_confirm(builds, belief.background, leader) else return :verdict(leader)
-  candidates = trials.best_of_each(builds, belief, costs, current)
-  chosen = candidates.first_where(it => it.trial.build == build) else panic("it's testable")
-  :confirm(chosen.trial)
+  options = trials.every_batch(builds, belief, costs, current, build)
+  if build == leader.last {
+    return :confirm(batch_for_failure(options, belief.chance_of(leader)))
+  }
+
+  lacking = passes_to_clear - builds[build].tally.passes
+  :confirm(options.first_where(it => it.runs == lacking) else panic("1 and 2 are sizes of batch"))
 }
 
 spec fn is_likely_enough(builds: [Build], belief: Belief, group: Group, confidence: F64) -> Bool {
@@ -156,6 +171,10 @@ spec fn failures_on(build: Build) -> Int {
   if build.has_sighting { build.tally.failures + 1 } else { build.tally.failures }
 }
 
+spec fn may_well_fail(trial: Trial, answer_chance: F64) -> Bool {
+  trial.failure_chance >= answer_chance / 2.0
+}
+
 spec fn is_offered(candidates: [Candidate], trial: Trial) -> Bool {
   any candidate in candidates { identical(candidate.trial, trial) }
 }
@@ -173,6 +192,13 @@ fn build_to_confirm(builds: [Build], background: Background, group: Group) -> Si
   }
 
   none
+}
+
+// A likely answer has little left to teach, so this goes by the chance of the failure that it
+// lacks, and not by the bits. `options` has each size of batch, shortest first.
+fn batch_for_failure(options: [Trial], answer_chance: F64) -> Trial {
+  options.first_where(trial => trial.failure_chance >= answer_chance / 2.0)
+    else options[options.size - 1]
 }
 
 // The trials of the few builds that are worth most, best first. Each later one is worth over half

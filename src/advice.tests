@@ -211,13 +211,13 @@ test "they're the model's best at any background rate" (
   expect_best_at_any_cost(history, special_build, special_seconds, flakiness.background())
 }
 
-test "a trial that confirms an answer is its build's best batch, and pays only its own switch"
+test "a trial that confirms an answer is one size whatever its switch costs, and pays only that"
     with Libm = StdMath {} {
   // One history lacks a second pass just before the answer, and the other a failure in it.
   gap = List.filled(6, untestable)
-  (builds, lacking) = each(
-    ([untested, tested(1, 0)] + gap + [tested(9, 2)], 1),
-    ([tested(30, 0)] + gap + [untested, tested(9, 2)], 7),
+  (builds, lacking, runs) = each(
+    ([untested, tested(1, 0)] + gap + [tested(9, 2)], 1, 1),
+    ([tested(30, 0)] + gap + [untested, tested(9, 2)], 7, 5),
   )
   (current, switch_seconds) = each((none, 100), (some(0), 7), (some(lacking), 0))
   var costs = Costs { run: 1s, any_switch: 1h }
@@ -226,14 +226,20 @@ test "a trial that confirms an answer is its build's best batch, and pays only i
 
   :confirm(trial) = advise(builds, belief.weigh(builds, no_background), costs, current, 0.6)
     else panic("one answer is likely enough")
-  expect trial.build == lacking
+  expect trial.build == lacking and trial.runs == runs
 
   worlds = model.worlds(builds)
   expected = model.prospect(builds, worlds, lacking, trial.runs)
   expect (trial.seconds / (F64(switch_seconds) + expected.mean_runs)).is_near(1.0, 1e-3)
-  share = if switch_seconds > 0 { 1.0 } else { 0.8 }
-  for runs in model.batch_sizes() {
-    other = model.prospect(builds, worlds, lacking, runs).efficiency(switch_seconds)
-    expect model.is_about_at_least(expected.efficiency(switch_seconds), other * share)
-  }
+}
+
+test "a build with no passes is asked for two, however rare the bug is" {
+  gap = List.filled(200, untestable)
+  expect advice_for([untested] + gap + [tested(each(0, 1_000_000), 1)])
+    is :confirm(Trial { build: 0, runs: 2, .. })
+}
+
+test "if no batch has a fair chance of the failure, the largest is asked for" {
+  expect advice_for(List.filled(200, untestable) + [untested, tested(100_000_000, 1)])
+    is :confirm(Trial { build: 200, runs: 1_000_000, .. })
 }

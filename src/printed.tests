@@ -65,7 +65,8 @@ fn expect_confirming_size(hunt: SmallHunt, worlds: [World], answer: Suspects, tr
   expect model.batch_sizes().has(trial.runs)
   expect trial.failure_chance > half - model_error or trial.runs == 1_000_000
   for runs in model.batch_sizes().filter(size => size < trial.runs) {
-    expect model.prospect(hunt.builds, worlds, trial.build, runs).failure_chance < half + model_error
+    expect model.prospect(hunt.builds, worlds, trial.build, runs).failure_chance
+      < half + model_error
   }
 }
 

@@ -115,6 +115,8 @@ fn add_group(edit batches: [Batch], edit forecasts: Forecasts, belief: Belief, g
 // The bits are the mutual information between the culprit's group and whether the batch fails. So a
 // trial earns nothing for what it can't settle inside a group.
 fn Batch.trial(self, build: Size, switch_time: Duration, run_time: Duration) -> Trial {
+  claim result.build == build and result.runs == @runs
+
   failure_chance = @failure_chance.value()
   bits = entropy(failure_chance) - @noise_bits.value()
   Trial {
@@ -130,6 +132,33 @@ fn Batch.trial(self, build: Size, switch_time: Duration, run_time: Duration) -> 
 fn entropy(chance: F64) -> F64 {
   if chance <= 0.0 or chance >= 1.0 { return 0.0 }
   -(chance * chance.log2() + (1.0 - chance) * Libm.log1p(-chance) / F64(2).ln())
+}
+
+// Returns a trial for each size of batch on one testable build, shortest first.
+pub fn every_batch(
+  builds: [Build],
+  belief: Belief,
+  costs: Costs,
+  current: Size?,
+  build: Size,
+) -> List<Trial> {
+  claim result.size == batch_sizes.size
+  claim every at, trial in result { trial.runs == batch_sizes[at] and trial.build == build }
+
+  // Each batch is timed with these costs, and for the build that's in place.
+  claim before Batch.trial(_, _, switch_time, run_time) {
+    switch_time == costs.switch_time(current, build) and run_time == costs.run
+  }
+
+  var batches = batch_sizes.map(runs => Batch(runs, belief.background)), forecasts = Forecasts {}
+  for group in suspects.groups(builds, belief.background) {
+    invariant every at, batch in batches { batch.runs == batch_sizes[at] }
+
+    if group.last <= build { add_group(edit batches, edit forecasts, belief, group) }
+  }
+
+  switch_time = costs.switch_time(current, build)
+  batches.map(batch => batch.trial(build, switch_time, costs.run))
 }
 
 // Returns a candidate for each testable build, in the order of the builds.
