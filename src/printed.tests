@@ -26,7 +26,10 @@ pub fn expect_as_modeled(hunt: SmallHunt, output: Str) -> Answer {
     expect sections.size == 2
     expect leader.chance > hunt.confidence / 100.0 - model_error
     expect groups.size == 1 or lacking is none
-    expect_verdict(hunt, worlds, leader, groups.size == 1, sections[0])
+    warning = warning_lines(hunt.builds, leader.starts[0], leader.starts[leader.starts.size - 1])
+    verdict_end = sections[0].size - warning.size
+    expect sections[0][verdict_end..].join("\n") == warning.join("\n")
+    expect_verdict(hunt, worlds, leader, groups.size == 1, sections[0][..verdict_end])
     cleared = hunt.builds[..leader.starts[0]]
     expect ending[1..].join("\n") == "{sightings_put_down(cleared)}\n{put_down(cleared)}".trim()
     return :verdict
@@ -121,6 +124,42 @@ fn expect_verdict(hunt: SmallHunt, worlds: [World], group: Suspects, is_sure: Bo
       expect_chance(share, chance_of(worlds, [start]))
     }
   }
+}
+
+// The square of how many times √E a build is out by is `above / below`.
+data Warning { line: Text, above: i128, below: i128 }
+
+// The warning, if there is one, for a verdict that names the starts from `oldest` to `newest`.
+pub fn warning_lines(builds: [Build], oldest: Int, newest: Int) -> List<Text> {
+  var found = List<Warning>()
+  for position, build in builds {
+    if oldest <= position < newest { continue }
+    (word, side) = if position < oldest {
+      ("cleared", builds[..oldest])
+    } else {
+      ("broken", builds[newest..])
+    }
+
+    failures = build.tally.failures
+    runs = failures + build.tally.passes
+    side_failures = side.sum(it => it.tally.failures)
+    side_runs = side_failures + side.sum(it => it.tally.passes)
+
+    // These two are fractions over side_runs.
+    expected = runs * side_failures
+    difference = (failures * side_runs - expected).abs()
+    if difference <= 4 * side_runs or difference.pow(2) <= 16 * expected * side_runs { continue }
+    line =
+      "Warning: {names[position]} failed {failures.with_commas()} of {runs.with_commas()} runs,"
+        + " but the other {word} builds failed {(side_failures - failures).with_commas()}"
+        + " of {(side_runs - runs).with_commas()}. This verdict may be wrong."
+    found.push(Warning { line, above: difference.pow(2), below: expected * side_runs })
+  }
+
+  found
+    .filter(one => found.all(other => one.above * other.below >= other.above * one.below))
+    .first_items(1)
+    .map(worst => worst.line)
 }
 
 fn expect_suspects(hunt: SmallHunt, groups: [Suspects], lines: [Str]) {

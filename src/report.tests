@@ -2,6 +2,8 @@ import random { Rng }
 import ./background { Background, no_background }
 import ./hunt
 import ./libm { Libm }
+import ./printed
+import ./random_hunts
 import ./samples { StdMath }
 
 fn hunt_with(lines: Str) -> Hunt { hunt.parse("run 1s\nswitch 1s\nbuild a\nbuild b\n{lines}") }
@@ -148,6 +150,34 @@ test "a verdict names the builds that it clears despite a sighting, and counts n
     Put down to the background: the failures seen on a, b.
     Put down to the background: 1 failure in 10 runs of cleared builds.
     """
+}
+
+// Gives a random verdict on results that needn't fit it, and returns whether it has a warning.
+fn try_random_verdict(edit rng: Rng) -> Bool {
+  var small = random_hunts.draw_sighted(edit rng)
+  for edit build in small.builds {
+    build.tally = Tally {
+      passes: [0, 1, 20, 60, 1500][rng.below(5)],
+      failures: [0, 0, 0, 1, 4, 5, 6, 20][rng.below(8)],
+    }
+  }
+
+  input = hunt.parse(small.file(edit rng))
+  first = rng.below(input.builds.size + 1)
+  last = min(first + rng.below(3), input.builds.size)
+  odds = belief.weigh(input.builds, Background { per_million: 20_000 })
+  group = Group { first, last }
+  warning = printed.warning_lines(input.builds, first, last)
+  expect render(input, odds, :verdict(group)).cut_text("\n\n").0
+    == (verdict(input, odds, group) + warning.join("")).trim_end()
+  not warning.is_empty()
+}
+
+test "any verdict warns of the build that's furthest out of line, if there is one"
+    with Libm = StdMath {} {
+  var rng = random.new(1)
+  has_warning = List.filled_by(1000, _ => try_random_verdict(edit rng))
+  expect 200 <= has_warning.count(it => it) <= 800
 }
 
 test "the suspects that aren't listed are counted one by one, even inside a group" {
