@@ -12,6 +12,7 @@
 9. `background 0%` gives the same advice as no such line. "A background rate" means one above 0%.
 10. A sighting never makes the bug look more frequent, as a counted failure would: the suspects that it leaves keep their odds against one another.
 11. A trial that confirms an answer never asks for more passes than the answer lacks.
+12. A verdict has a warning exactly when some build is out of line, and the warning changes nothing else.
 
 ## Other rules
 - The builds start out equally suspect. Until a failure is counted or seen, it's even odds that none of them has the bug, and enough passes end the hunt with that answer, at a confidence of up to 99.997. With failures at just the background rate, that limit is lower: about 99.8 at 2%, and 99.4 at 50%.
@@ -23,6 +24,7 @@
 - Results and sightings on an untestable build still count, since it may have been testable once.
 - If an answer is likely enough but lacks a second pass just before it, or a failure of its own, the advice is to test that build, whatever the switch costs. With a background rate it needs two failures, both on the newest build that it blames. A sighting on that build is one such failure. If it lacks both, the failures come first. An answer that allows "no build has the bug" needs no failures.
 - A verdict clears the builds that are older than all that it names, or every build if it names none. If those have any counted failures, untestable builds included, its last line counts their failures and their runs. If any has a sighting, a line before that names each such build, oldest first, as in `Put down to the background: the failure seen on b1.`
+- The builds that a verdict names, apart from the newest, are on neither of its sides, so they never get a warning. A verdict that allows "no build has the bug" can only warn of a cleared build. A warning gives just the build's name, with no description or "(or earlier)".
 - If no test could change the answer, it's given at once, even with no results.
 - A batch has 1, 2, 3 or 5 times a power of ten runs, up to a million.
 - A batch that would teach less than a trillionth of a bit counts as teaching nothing, in rules 6 and 7 too.

@@ -98,6 +98,19 @@ A sighting then rules nothing out either, and leaves the odds as they were. It's
 
 Record every failure, whatever you think caused it, and expect more rounds of advice, since any failure ends a batch. Showing that no build has the bug is slow: at 2%, it takes about 4,000 runs of the newest build.
 
+## If a verdict has a warning
+    Likely culprit (100%): b0 (or earlier)
+    Warning: b2 failed 50 of 100 runs, but the other broken builds failed 1 of 2,001. This verdict may be wrong.
+
+A verdict has two sides: the *cleared* builds, and the *broken* ones, which are the newest that it names and all later ones. Its chance supposes that the builds on a side all fail equally often, and a warning says that they don't. The usual causes are:
+- **A background rate that's missing or too low,** so that a stray failure on an old build took the blame. Measure the rate, and ask again.
+- **A second bug,** which makes the later builds fail more often. Hunt for each in a list of its own, and give the first one's rate as the second's background.
+- **A later fix,** or a change that hides the bug. End the list at the last build that still fails.
+
+A build's expected failures, E, are its runs times its side's failures, divided by its side's runs. Untestable builds count, and sightings don't. It's out of line if its failures differ from E, either way, by more than 4 and by more than 4√E. The warning names the one that's out by the most times √E, or the older in a tie. It changes nothing else, and advice to test never has one.
+
+**A wrong verdict may get no warning.** It takes enough runs on at least two builds of one side to show that they differ.
+
 ## The file and the options
 | Line | Meaning |
 |-|-|

@@ -825,8 +825,9 @@ test "that holds for a fixed set of hunts with sightings, with many of each kind
 test "control characters in the file don't reach the terminal" with scenarios {
   input = "run 1s\nswitch 1s\nbuild a\u{1b} b\u{1b}\n"
   cleared = "background 1%\nseen a\u{1b}\npass a\u{1b} 100000"
+  warned = "build c\npass c 1000\nfail a\u{1b} 9"
   with_tool(() => {
-    for results in ["", "fail a\u{1b}", "fail c\u{1b}", cleared] {
+    for results in ["", "fail a\u{1b}", "fail c\u{1b}", cleared, warned] {
       outcome = run_command("", input: input + results)
       expect not (outcome.stdout + outcome.stderr).contains("\u{1b}")
     }

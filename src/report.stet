@@ -5,6 +5,7 @@ import ./advice { Advice }
 import ./belief { Belief }
 import ./history { Tally }
 import ./hunt { Hunt }
+import ./outliers
 import ./suspects { Group }
 import ./trials { Trial }
 
@@ -35,7 +36,7 @@ pub fn render(hunt: Hunt, belief: Belief, advice: Advice) -> Text {
   }
 
   body = match advice {
-    :verdict(group) => verdict(hunt, belief, group)
+    :verdict(group) => verdict(hunt, belief, group) + warning(hunt, group)
     :confirm(trial) => next_trial(hunt, trial)
       + "One answer is likely enough, but it can't be named without more results from this build.\n"
       + "\n{trial_table(hunt, [trial])}\n{suspect_table(hunt, belief)}"
@@ -104,6 +105,18 @@ fn verdict(hunt: Hunt, belief: Belief, group: Group) -> Text {
 
   "Likely one of these ({chance}), which no available test can separate:\n"
     + unicode.format_table(rows, [:left, :right])
+}
+
+// This is empty if no build is out of line.
+fn warning(hunt: Hunt, group: Group) -> Text {
+  outlier = outliers.worst(hunt.builds, group) else return ""
+  "Warning: {build_name(hunt, outlier.build)} failed {failures_of_runs(outlier.own)} runs,"
+    + " but the other {outlier.side.name} builds failed {failures_of_runs(outlier.others())}."
+    + " This verdict may be wrong.\n"
+}
+
+fn failures_of_runs(tally: Tally) -> Text {
+  "{tally.failures.with_commas()} of {tally.runs().with_commas()}"
 }
 
 fn next_trial(hunt: Hunt, trial: Trial) -> Text {

@@ -29,7 +29,8 @@ def hunt(rng, rate, background, is_reported, run_seconds, switch_seconds):
             input="\n".join(lines), text=True, capture_output=True, check=True,
         ).stdout
         if advice.startswith("Likely"):
-            named = {int(number) for number in re.findall(r"\bb(\d+)", advice.split("\n\n")[0])}
+            verdict = re.split(r"\n\n|\nWarning: ", advice)[0]
+            named = {int(number) for number in re.findall(r"\bb(\d+)", verdict)}
             for build in untestable:
                 # A sighting that can't be background rules out the next build.
                 if background or f"seen b{build}" not in lines:

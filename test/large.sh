@@ -85,3 +85,14 @@ echo 'background 2%' >> hunt.txt
 timeout 30 "$PROGRAM" hunt.txt > out
 grep -q '^Likely no build has the bug' out
 grep -q '^Put down to the background: the failures seen on b0, b1, .*, b99999\.$' out
+
+# Every one of 100,000 builds is out of line, and the newest by a little more than the rest.
+awk 'BEGIN {
+  print "run 1s"; print "switch 1m"
+  for (i = 0; i < 100000; i++) {
+    failures = i == 99999 ? 9001 : i % 2 ? 9000 : 1000
+    print "build b" i "\nfail b" i " " failures "\npass b" i " " 10000 - failures
+  }
+}' > hunt.txt
+timeout 30 "$PROGRAM" hunt.txt > out
+grep -q '^Warning: b99999 failed 9,001 of 10,000 runs, .* failed 499,991,000 of 999,990,000\.' out
