@@ -174,6 +174,7 @@ The rules below hold on every run that gives advice, whatever numbers the C libr
 **Printing.**
 - The "Next" line has the name and the number of runs of the trial that was chosen.
 - A verdict of a single build prints "Likely culprit" and that build's name. What's printed for any other verdict, and the list of suspects, are only tested.
+- A verdict is directly followed by a warning exactly when some build is out of line. It names the one that's furthest out, or the older in a tie, with no rounding. The rest of that line is only tested. So is that a warning changes nothing else, and that advice to test has none.
 - If a verdict clears a build that has a counted failure, the output ends with a "Put down to the background" line. If it clears one that has a sighting, there's such a line for that too. Those lines are given the totals of all the cleared builds, and the name of each that has a sighting. That they print those correctly is only tested.
 
 ## What's only tested

@@ -18,35 +18,141 @@ pub fn Comparison.others(self) -> Tally {
 
 // Returns the build that's furthest out of line, or the older in a tie.
 pub fn worst(builds: [Build], verdict: Group) -> Comparison? {
-  cleared = history.total(builds[..verdict.first])
-  broken = history.total(builds[verdict.last..])
-  var found: Comparison? = none
-  for position, build in builds {
-    // The verdict doesn't say whether these have the bug.
-    if verdict.first <= position < verdict.last { continue }
+  claim (result is none) == every item in compare(builds, verdict) { not is_outlier(item) }
+  claim if result is some(named) { is_worst(named, compare(builds, verdict)) }
 
-    (side, whole) = if position < verdict.first {
-      (Side.cleared, cleared)
-    } else {
-      (Side.broken, broken)
-    }
+  furthest_out(compare(builds, verdict))
+}
 
-    next = Comparison { build: position, side, own: build.tally, whole }
-    if not next.is_out_of_line() { continue }
-    if found is some(older) and not next.is_further_out(older) { continue }
-    found = next
+// Compares each build with its side, oldest first. Of the builds that the verdict names, only the
+// newest is on a side, since it doesn't say whether the others have the bug.
+fn compare(builds: [Build], verdict: Group) -> List<Comparison> {
+  claim result.size == verdict.first + builds.size - verdict.last
+  claim every at, item in result {
+    item.own == builds[item.build].tally
+      and if at < verdict.first {
+        item.build == at
+          and item.side == :cleared
+          and item.whole == history.total(builds[..verdict.first])
+      } else {
+        item.build == at - verdict.first + verdict.last
+          and item.side == :broken
+          and item.whole == history.total(builds[verdict.last..])
+      }
   }
 
-  found
+  compare_side(builds[..verdict.first], 0, :cleared)
+    + compare_side(builds[verdict.last..], verdict.last, :broken)
+}
+
+fn compare_side(builds: [Build], oldest: Size, side: Side) -> List<Comparison> {
+  whole = history.total(builds)
+  List.filled_by(builds.size, at => Comparison {
+    build: oldest + at,
+    side,
+    own: builds[at].tally,
+    whole,
+  })
+}
+
+fn furthest_out(all: [Comparison]) -> Comparison? {
+  claim (result is none) == every item in all { not is_outlier(item) }
+  claim if result is some(named) { is_worst(named, all) }
+
+  var found: Size? = none
+  for at, next in all {
+    invariant if found is some(best) {
+      best < at and is_worst_at(all, best, at)
+    } else {
+      every done in 0..at { not is_outlier(all[done]) }
+    }
+
+    if not next.is_out_of_line() { continue }
+    if found is some(best) {
+      if not next.is_further_out(all[best]) { continue }
+      prove every done in 0..at {
+        if is_outlier(all[done]) { is_further(next, all[done]) }
+      } by {
+        further_is_transitive(next, all[best], all[done])
+      }
+    }
+
+    found = at
+  }
+
+  all[try found]
+}
+
+spec fn is_worst(named: Comparison, all: [Comparison]) -> Bool {
+  any best in 0..all.size { all[best] == named and is_worst_at(all, best, all.size) }
+}
+
+// Of the first `count`, no other outlier is further out than this one, and no older one is as far.
+spec fn is_worst_at(all: [Comparison], best: Int, count: Int) -> Bool {
+  0 <= best < count <= all.size and is_outlier(all[best]) and every other in 0..count {
+    if is_outlier(all[other]) {
+      if other < best {
+        is_further(all[best], all[other])
+      } else {
+        not is_further(all[other], all[best])
+      }
+    }
+  }
+}
+
+// E, and the failures less E, are each given times the side's runs.
+spec fn expected(item: Comparison) -> Int { item.own.runs() * item.whole.failures }
+
+spec fn difference(item: Comparison) -> Int {
+  item.own.failures * item.whole.runs() - expected(item)
+}
+
+// A build is out by √(square / scale) times √E.
+spec fn square(item: Comparison) -> Int { difference(item) * difference(item) }
+
+spec fn scale(item: Comparison) -> Int { expected(item) * item.whole.runs() }
+
+spec fn is_outlier(item: Comparison) -> Bool {
+  max(difference(item), -difference(item)) > 4 * item.whole.runs()
+    and square(item) > 16 * scale(item)
+}
+
+spec fn is_further(a: Comparison, b: Comparison) -> Bool {
+  square(a) * scale(b) > square(b) * scale(a)
+}
+
+proof fn further_is_transitive(a: Comparison, b: Comparison, c: Comparison) {
+  claim if is_outlier(c) and is_further(a, b) and not is_further(c, b) { is_further(a, c) }
+
+  fractions_are_ordered(square(a), scale(a), square(b), scale(b), square(c), scale(c))
+}
+
+// If a / x > b / y >= c / z, then a / x > c / z.
+proof fn fractions_are_ordered(a: Int, x: Int, b: Int, y: Int, c: Int, z: Int) {
+  require x >= 0 and y >= 0 and z >= 0 and b >= 0
+
+  claim if c > 0 and a * y > b * x and b * z >= c * y { a * z > c * x }
+
+  if c > 0 and a * y > b * x and b * z >= c * y {
+    prove y > 0
+    prove z > 0
+    prove a * y * z > b * x * z
+    prove b * z * x >= c * y * x
+    prove (a * z - c * x) * y > 0
+  }
 }
 
 // The failures differ from E by more than 4, and by more than 4√E.
 fn Comparison.is_out_of_line(self) -> Bool {
+  claim result == is_outlier(self)
+
   @excess().abs() > 4 * @whole.runs() and @excess() * @excess() > 16 * @variance()
 }
 
 // This build is out by more times √E than the other. The products may not fit in an i128.
 fn Comparison.is_further_out(self, other: Comparison) -> Bool {
+  claim result == is_further(self, other)
+
   ours = Integer.from_i128(@excess() * @excess()).mul(Integer.from_i128(other.variance()))
   theirs = Integer.from_i128(other.excess() * other.excess()).mul(Integer.from_i128(@variance()))
   ours.compare(theirs) > 0

@@ -21,6 +21,11 @@ pub fn render(hunt: Hunt, belief: Belief, advice: Advice) -> Text {
     )
   }
 
+  // Any warning comes directly after the verdict, and the rest follows as it would without one.
+  claim if advice is :verdict(group) {
+    result.starts_with("{verdict(hunt, belief, group)}{warning(hunt, group)}\n")
+  }
+
   // A verdict never hides a failure on a build that it clears. Its last line counts all of them.
   claim if advice is :verdict(group)
       and any position in 0..group.first { hunt.builds[position].tally.failures > 0 } {
@@ -107,8 +112,13 @@ fn verdict(hunt: Hunt, belief: Belief, group: Group) -> Text {
     + unicode.format_table(rows, [:left, :right])
 }
 
-// This is empty if no build is out of line.
 fn warning(hunt: Hunt, group: Group) -> Text {
+  claim if outliers.worst(hunt.builds, group) is some(named) {
+    result.starts_with("Warning: {build_name(hunt, named.build)} failed ")
+  } else {
+    result == ""
+  }
+
   outlier = outliers.worst(hunt.builds, group) else return ""
   "Warning: {build_name(hunt, outlier.build)} failed {failures_of_runs(outlier.own)} runs,"
     + " but the other {outlier.side.name} builds failed {failures_of_runs(outlier.others())}."
