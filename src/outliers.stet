@@ -123,23 +123,6 @@ spec fn is_further(a: Comparison, b: Comparison) -> Bool {
 
 proof fn further_is_transitive(a: Comparison, b: Comparison, c: Comparison) {
   claim if is_outlier(c) and is_further(a, b) and not is_further(c, b) { is_further(a, c) }
-
-  fractions_are_ordered(square(a), scale(a), square(b), scale(b), square(c), scale(c))
-}
-
-// If a / x > b / y >= c / z, then a / x > c / z.
-proof fn fractions_are_ordered(a: Int, x: Int, b: Int, y: Int, c: Int, z: Int) {
-  require x >= 0 and y >= 0 and z >= 0 and b >= 0
-
-  claim if c > 0 and a * y > b * x and b * z >= c * y { a * z > c * x }
-
-  if c > 0 and a * y > b * x and b * z >= c * y {
-    prove y > 0
-    prove z > 0
-    prove a * y * z > b * x * z
-    prove b * z * x >= c * y * x
-    prove (a * z - c * x) * y > 0
-  }
 }
 
 // The failures differ from E by more than 4, and by more than 4√E.
