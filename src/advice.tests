@@ -3,7 +3,7 @@ import ./costs { Route }
 import ./libm { Libm }
 import ./model
 import ./samples {
-  Flakiness, SmallHistory, StdMath, builds_of, sighted, tested, untestable, untested,
+  Flakiness, SmallHistory, StdMath, builds_of, lost, sighted, tested, untestable, untested,
 }
 
 const some_costs = Costs { run: 1s, any_switch: 10s }
@@ -84,7 +84,7 @@ test "a single pass doesn't clear the build before a sighting" {
 }
 
 fn flaky_advice(builds: [Build]) -> Advice {
-  advise(builds, belief.weigh(builds, Flakiness.slight.background()), some_costs, none, 0.95)
+  advise(builds, belief.weigh(builds, Flakiness.slight.background), some_costs, none, 0.95)
 }
 
 test "with a background rate, a stray failure on an old build doesn't take the blame" {
@@ -98,9 +98,9 @@ test "with a background rate, the newest build that's blamed has to have failed 
     is :confirm(Trial { build: 1, .. })
   expect flaky_advice([tested(50, 0), tested(0, 2), tested(0, 50)]) == verdict(1, 1)
 
-  lost = Build { ..tested(0, 50), is_testable: false }
-  expect flaky_advice([tested(50, 0), lost, tested(0, 1)]) is :confirm(Trial { build: 2, .. })
-  expect flaky_advice([tested(50, 0), lost, tested(0, 2)]) == verdict(1, 2)
+  before = [tested(50, 0), lost(tested(0, 50))]
+  expect flaky_advice(before + [tested(0, 1)]) is :confirm(Trial { build: 2, .. })
+  expect flaky_advice(before + [tested(0, 2)]) == verdict(1, 2)
 }
 
 test "with a background rate, a sighting is one of those two failures" {
@@ -122,8 +122,7 @@ test "with a background rate, the failures are asked for first, and then the two
 
 test "a verdict that allows that no build has the bug needs no failures, and may have some" {
   expect flaky_advice([untested, tested(100_000, each(0, 1, 100))]) == verdict(2, 2)
-  lost = Build { ..tested(0, each(0, 1, 100)), is_testable: false }
-  expect flaky_advice([tested(100_000, 0), lost]) == verdict(1, 2)
+  expect flaky_advice([tested(100_000, 0), lost(tested(0, each(0, 1, 100)))]) == verdict(1, 2)
 }
 
 test "the advice follows the model's odds, and lists the best trial first" (history: SmallHistory) {
@@ -208,7 +207,7 @@ test "they're the model's best at any background rate" (
   special_seconds: u8,
   flakiness: Flakiness,
 ) with Libm = StdMath {} {
-  expect_best_at_any_cost(history, special_build, special_seconds, flakiness.background())
+  expect_best_at_any_cost(history, special_build, special_seconds, flakiness.background)
 }
 
 test "a trial that confirms an answer is one size whatever its switch costs, and pays only that"

@@ -1,10 +1,11 @@
+import ./background { no_background }
 import ./model
 import ./samples {
   Flakiness, Sightings, SmallHistory, StdMath, builds_of, sighted, tested, untested, with_sightings,
 }
 
-fn chances(builds: [Build], per_million: Int = 0) -> List<F64> {
-  weigh(builds, Background { per_million }).starts.map(start => start.chance)
+fn chances(builds: [Build], background: Background = no_background) -> List<F64> {
+  weigh(builds, background).starts.map(start => start.chance)
 }
 
 test "one pass makes a build less suspect, but not innocent" {
@@ -37,7 +38,8 @@ test "huge counts don't overflow" {
 
 test "a failure that may be background only shifts the odds" {
   // A sound build fails 10% of its runs, and a broken one is expected to fail 40%.
-  expect chances([tested(0, 1), untested], 100_000).map(chance => (chance * 7.0).to_fixed(12))
+  background = Background { per_million: 100_000 }
+  expect chances([tested(0, 1), untested], background).map(chance => (chance * 7.0).to_fixed(12))
     == ["4.000000000000", "1.000000000000", "2.000000000000"]
 }
 
@@ -60,12 +62,12 @@ fn expect_modeled_odds(builds: [Build], background: Background) {
 }
 
 test "the odds match a model that tries each failure rate" (history: SmallHistory) {
-  expect_modeled_odds(builds_of(history), Flakiness.steady.background())
+  expect_modeled_odds(builds_of(history), no_background)
 }
 
 test "they match it at any background rate" (history: SmallHistory, flakiness: Flakiness)
     with Libm = StdMath {} {
-  expect_modeled_odds(builds_of(history), flakiness.background())
+  expect_modeled_odds(builds_of(history), flakiness.background)
 }
 
 test "they match it with sightings" (
@@ -74,8 +76,8 @@ test "they match it with sightings" (
   flakiness: Flakiness,
 ) with Libm = StdMath {} {
   builds = with_sightings(builds_of(history), sightings)
-  expect_modeled_odds(builds, Flakiness.steady.background())
-  expect_modeled_odds(builds, flakiness.background())
+  expect_modeled_odds(builds, no_background)
+  expect_modeled_odds(builds, flakiness.background)
 }
 
 test "sightings keep the odds among the starts that they leave, and never raise the rate" (
@@ -83,8 +85,8 @@ test "sightings keep the odds among the starts that they leave, and never raise 
   sightings: Sightings,
 ) with Libm = StdMath {} {
   builds = builds_of(history)
-  before = weigh(builds, Flakiness.steady.background())
-  after = weigh(with_sightings(builds, sightings), Flakiness.steady.background())
+  before = weigh(builds, no_background)
+  after = weigh(with_sightings(builds, sightings), no_background)
   share_left = before.starts[..after.starts.size].sum(start => start.chance)
   for position, start in after.starts {
     expect (start.chance * share_left / before.starts[position].chance).is_near(1.0, 1e-9)
@@ -98,6 +100,6 @@ test "with a background rate, sightings change no odds at all" (
   sightings: Sightings,
 ) with Libm = StdMath {} {
   builds = builds_of(history)
-  background = each(Flakiness.least, Flakiness.most).background()
+  background = each(Flakiness.least, Flakiness.most).background
   expect weigh(with_sightings(builds, sightings), background) == weigh(builds, background)
 }

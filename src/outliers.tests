@@ -1,4 +1,4 @@
-import ./samples { sighted, tested, untested }
+import ./samples { lost, sighted, tested, untested }
 
 fn named(builds: [Build], first: Size, last: Size) -> Size? {
   worst(builds, Group { first, last })?.build
@@ -29,8 +29,7 @@ test "a side with no runs, no failures or just one build has nothing out of line
 }
 
 test "untestable builds count, and sightings don't" {
-  lost = Build { ..tested(0, 5), is_testable: false }
-  expect named_on_one_side([tested(1000, 0), lost]) == 1
+  expect named_on_one_side([tested(1000, 0), lost(tested(0, 5))]) == 1
   expect named_on_one_side([tested(1000, 0), sighted(tested(0, 4))]) is none
 }
 

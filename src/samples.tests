@@ -1,5 +1,5 @@
 // Short ways to write a history in a test.
-import ./background { Background }
+import ./background { Background, no_background }
 import ./history { Build, Tally }
 import ./libm { Libm }
 
@@ -9,6 +9,9 @@ pub const untestable = Build { is_testable: false }
 pub fn tested(passes: Size, failures: Size) -> Build { Build { tally: Tally { passes, failures } } }
 
 pub fn sighted(build: Build) -> Build { Build { ..build, has_sighting: true } }
+
+// A build that gave its results while it could still be tested.
+pub fn lost(build: Build) -> Build { Build { ..build, is_testable: false } }
 
 // A history that's small enough for a slow model. Most builds have no failure, so that many starts
 // stay possible.
@@ -38,16 +41,15 @@ pub fn with_sightings(take builds: List<Build>, sightings: Sightings) -> List<Bu
   builds
 }
 
-pub table Flakiness | per_million: Int {
-  steady            | 0
-  least             | 1
-  slight            | 1000
-  usual             | 20_000
-  heavy             | 125_000
-  most              | 500_000
+// The background rates for a generated test to choose from.
+pub table Flakiness | background: Background {
+  steady            | no_background
+  least             | Background { per_million: 1 }
+  slight            | Background { per_million: 1000 }
+  usual             | Background { per_million: 20_000 }
+  heavy             | Background { per_million: 125_000 }
+  most              | Background { per_million: 500_000 }
 }
-
-pub fn Flakiness.background(self) -> Background { Background { per_million: @per_million } }
 
 // A test's calls to the C library go to another process, which is too slow for a lot of advice.
 pub data StdMath {}

@@ -1,7 +1,8 @@
-import ./samples { sighted, tested, untestable, untested }
+import ./background { no_background }
+import ./samples { Flakiness, lost, sighted, tested, untestable, untested }
 
-fn spans(builds: [Build], per_million: Int = 0) -> List<(Int, Int)> {
-  groups(builds, Background { per_million }).map(group => (Int(group.first), Int(group.last)))
+fn spans(builds: [Build], background: Background = no_background) -> List<(Int, Int)> {
+  groups(builds, background).map(group => (Int(group.first), Int(group.last)))
 }
 
 test "with no failure, it may be that no build has the bug" {
@@ -20,19 +21,19 @@ test "untestable builds are grouped with the next build that can be tested" {
 }
 
 test "a failure still counts after its build has become untestable" {
-  lost = Build { ..tested(0, 1), is_testable: false }
-  expect spans([untested, untestable, lost, untested]) == [(0, 0), (1, 2)]
+  expect spans([untested, untestable, lost(tested(0, 1)), untested]) == [(0, 0), (1, 2)]
 }
 
 test "with a background rate, a failure rules nothing out, and separates nothing" {
-  expect spans([tested(0, 1000), untested], 1) == [(0, 0), (1, 1), (2, 2)]
-  lost = Build { ..tested(0, 1), is_testable: false }
-  expect spans([untested, untestable, lost, untested], 1) == [(0, 0), (1, 3), (4, 4)]
+  expect spans([tested(0, 1000), untested], Flakiness.least.background) == [(0, 0), (1, 1), (2, 2)]
+  expect spans([untested, untestable, lost(tested(0, 1)), untested], Flakiness.least.background)
+    == [(0, 0), (1, 3), (4, 4)]
 }
 
 test "a sighting rules out what a failure would, and the oldest of either kind decides" {
   expect spans([untested, sighted(tested(9, 0)), untested, tested(0, 1)]) == [(0, 0), (1, 1)]
   expect spans([untested, tested(0, 1), untested, sighted(untested)]) == [(0, 0), (1, 1)]
   expect spans([untested, sighted(untestable), sighted(untested)]) == [(0, 0), (1, 1)]
-  expect spans([sighted(untested), untested], 1) == [(0, 0), (1, 1), (2, 2)]
+  expect spans([sighted(untested), untested], Flakiness.least.background)
+    == [(0, 0), (1, 1), (2, 2)]
 }

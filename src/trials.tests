@@ -78,7 +78,7 @@ test "that holds at any background rate" (
   switch_seconds: u8,
   flakiness: Flakiness,
 ) with Libm = StdMath {} {
-  expect_modeled_trials(builds_of(history), switch_seconds, flakiness.background())
+  expect_modeled_trials(builds_of(history), switch_seconds, flakiness.background)
 }
 
 // From 1 to `most`, with each order of magnitude as likely as the next.
