@@ -103,7 +103,7 @@ test "with a background rate, the newest build that's blamed has to have failed 
   expect flaky_advice(before + [tested(0, 2)]) == verdict(1, 2)
 }
 
-test "with a background rate, a sighting is one of those two failures" {
+test "with a background rate, a sighting is one of the two failures that a verdict needs" {
   before = [tested(50, 0)] + List.filled(200, untestable)
   expect flaky_advice(before + [sighted(untested), tested(0, 50)])
     is :confirm(Trial { build: 201, .. })
@@ -201,7 +201,7 @@ test "whatever is in place and whatever a switch costs, the trials are the model
   expect_best_at_any_cost(history, special_build, special_seconds, no_background)
 }
 
-test "they're the model's best at any background rate" (
+test "at any background rate, the trials are the model's best whatever a switch costs" (
   history: SmallHistory,
   special_build: u8,
   special_seconds: u8,

@@ -65,12 +65,12 @@ test "the odds match a model that tries each failure rate" (history: SmallHistor
   expect_modeled_odds(builds_of(history), no_background)
 }
 
-test "they match it at any background rate" (history: SmallHistory, flakiness: Flakiness)
+test "the odds match the model at any background rate" (history: SmallHistory, flakiness: Flakiness)
     with Libm = StdMath {} {
   expect_modeled_odds(builds_of(history), flakiness.background)
 }
 
-test "they match it with sightings" (
+test "the odds match the model when there are sightings" (
   history: SmallHistory,
   sightings: Sightings,
   flakiness: Flakiness,

@@ -33,7 +33,7 @@ fn advice_after(results: Str, options: Str = "") -> Text {
   outcome.stdout
 }
 
-test "it recommends trials and lists the suspects" with scenarios {
+test "the advice recommends trials and lists the suspects" with scenarios {
   expected = """
     Next: test r105 up to 20 times, and stop if it fails.
 
@@ -60,7 +60,7 @@ test "it recommends trials and lists the suspects" with scenarios {
   })
 }
 
-test "it names suspects together" with scenarios {
+test "a verdict names together the suspects that no test can separate" with scenarios {
   expected = """
     Likely one of these (98.1%), which no available test can separate:
       49.0%  r104 Start a pool of workers
@@ -125,7 +125,8 @@ fn expect_advice(input: Str, options: Str, expected: Str) {
   })
 }
 
-test "it stays on the build that's in place while that teaches more than a switch" with scenarios {
+test "the advice stays on the build that's in place while that teaches more than a switch"
+    with scenarios {
   expected = """
     Next: test b1 up to 5 times, and stop if it fails.
 
@@ -146,7 +147,7 @@ test "it stays on the build that's in place while that teaches more than a switc
   expect_advice(four_builds("pass b1 10"), "--current b1", expected)
 }
 
-test "it switches once the build that's in place teaches less" with scenarios {
+test "the advice is to switch once the build that's in place teaches less" with scenarios {
   expected = """
     Next: test b2 up to 10 times, and stop if it fails.
 
@@ -189,7 +190,7 @@ test "a row is shown if its build is worth over half of the first, whatever its 
   expect_advice(four_builds("pass b1 17"), "--current b1", expected)
 }
 
-test "a row isn't shown if its build is worth less than that" with scenarios {
+test "a row isn't shown if its build is worth less than half of the first" with scenarios {
   expected = """
     Next: test b2 up to 10 times, and stop if it fails.
 
@@ -629,7 +630,8 @@ test "a trial that waits for a rare failure has a fair chance of it" with scenar
   expect_advice(input, "", expected)
 }
 
-test "so does one that waits for the failure that a sighting still needs" with scenarios {
+test "a trial that waits for a second failure after a sighting has a fair chance of it"
+    with scenarios {
   expected = """
     Next: test b1 up to 5 times, and stop if it fails.
     One answer is likely enough, but it can't be named without more results from this build.
@@ -785,7 +787,7 @@ test "every name and figure that's printed is the model's" (seed: u64)
   with_tool(() => { _ = try_random_hunt(seed, random_hunts.draw) })
 }
 
-test "that holds for a fixed set of hunts, with many of each kind of answer"
+test "a fixed set of hunts prints what the model says, in each kind of answer"
     with scenarios, Libm = StdMath {} {
   set_time_limit(120s)
   with_tool(() => {
@@ -794,12 +796,12 @@ test "that holds for a fixed set of hunts, with many of each kind of answer"
   })
 }
 
-test "with a background rate, every name and figure is the model's too" (seed: u64)
+test "with a background rate, every name and figure is the model's" (seed: u64)
     with scenarios, Libm = StdMath {} {
   with_tool(() => { _ = try_random_hunt(seed, random_hunts.draw_flaky) })
 }
 
-test "that holds for a fixed set of flaky hunts, with many of each kind of answer"
+test "a fixed set of flaky hunts prints what the model says, in each kind of answer"
     with scenarios, Libm = StdMath {} {
   set_time_limit(480s)
   with_tool(() => {
@@ -808,12 +810,12 @@ test "that holds for a fixed set of flaky hunts, with many of each kind of answe
   })
 }
 
-test "with sightings, every name and figure is the model's too" (seed: u64)
+test "with sightings, every name and figure is the model's" (seed: u64)
     with scenarios, Libm = StdMath {} {
   with_tool(() => { _ = try_random_hunt(seed, random_hunts.draw_sighted) })
 }
 
-test "that holds for a fixed set of hunts with sightings, with many of each kind of answer"
+test "a fixed set of hunts with sightings prints what the model says, in each kind of answer"
     with scenarios, Libm = StdMath {} {
   set_time_limit(480s)
   with_tool(() => {

@@ -103,7 +103,8 @@ test "suspects are in the order of their exact odds, however many runs there wer
   })
 }
 
-test "they're in that order with a background rate too" with Libm = StdMath {} {
+test "with a background rate, suspects are in the order of their exact odds"
+    with Libm = StdMath {} {
   var rng = random.new(u64(each(0..200)))
   count = 4 + rng.below(9)
   failed = rng.below(count)

@@ -73,7 +73,7 @@ test "each trial is as good as the model says, and no other batch is better" (
   expect_modeled_trials(builds_of(history), switch_seconds, no_background)
 }
 
-test "that holds at any background rate" (
+test "at any background rate, each trial is as good as the model says, and no batch is better" (
   history: SmallHistory,
   switch_seconds: u8,
   flakiness: Flakiness,
