@@ -4,7 +4,7 @@ import server/scenarios { CommandResult, run_command, start_command }
 import ./libm { Libm }
 import ./printed { Answer }
 import ./random_hunts { SmallHunt }
-import ./samples { StdMath }
+import ./samples { StdMath, hunt_file }
 
 const builds = """
   run 30s
@@ -109,16 +109,6 @@ test "the options and the switching times change the advice" with scenarios {
   })
 }
 
-fn numbered_builds(count: Size) -> Text { List.filled_by(count, at => "build b{at}\n").join("") }
-
-fn four_builds(line: Str) -> Text {
-  numbered_builds(4) + "run 30s\nswitch 5m\n{line}\npass b3 6\nfail b3 2\n"
-}
-
-fn eight_builds(line: Str) -> Text {
-  numbered_builds(8) + "run 10m\nswitch 2m\n{line}\npass b7 9\nfail b7 1\n"
-}
-
 fn expect_advice(input: Str, options: Str, expected: Str) {
   scenarios.run(main, autostart: false, files: [("hunt.txt", input)], () => {
     expect run_command("hunt.txt {options}") == CommandResult { stdout: expected }
@@ -144,7 +134,7 @@ test "the advice stays on the build that's in place while that teaches more than
     A broken build fails about 1 run in 4.
 
     """
-  expect_advice(four_builds("pass b1 10"), "--current b1", expected)
+  expect_advice(hunt_file(4, "pass b1 10\npass b3 6\nfail b3 2"), "--current b1", expected)
 }
 
 test "the advice is to switch once the build that's in place teaches less" with scenarios {
@@ -165,7 +155,7 @@ test "the advice is to switch once the build that's in place teaches less" with 
     A broken build fails about 1 run in 4.
 
     """
-  expect_advice(four_builds("pass b1 12"), "--current b1", expected)
+  expect_advice(hunt_file(4, "pass b1 12\npass b3 6\nfail b3 2"), "--current b1", expected)
 }
 
 test "a row is shown if its build is worth over half of the first, whatever its batch"
@@ -187,7 +177,7 @@ test "a row is shown if its build is worth over half of the first, whatever its 
     A broken build fails about 1 run in 4.
 
     """
-  expect_advice(four_builds("pass b1 17"), "--current b1", expected)
+  expect_advice(hunt_file(4, "pass b1 17\npass b3 6\nfail b3 2"), "--current b1", expected)
 }
 
 test "a row isn't shown if its build is worth less than half of the first" with scenarios {
@@ -207,7 +197,7 @@ test "a row isn't shown if its build is worth less than half of the first" with 
     A broken build fails about 1 run in 4.
 
     """
-  expect_advice(four_builds("pass b1 18"), "--current b1", expected)
+  expect_advice(hunt_file(4, "pass b1 18\npass b3 6\nfail b3 2"), "--current b1", expected)
 }
 
 test "the build that's in place is listed by its worth, and keeps its longer batch" with scenarios {
@@ -231,7 +221,8 @@ test "the build that's in place is listed by its worth, and keeps its longer bat
     A broken build fails about 1 run in 8.
 
     """
-  expect_advice(eight_builds(""), "--current b4", expected)
+  input = hunt_file(8, "pass b7 9\nfail b7 1", run: 10m, switch: 2m)
+  expect_advice(input, "--current b4", expected)
 }
 
 test "a build whose switch is 0s is ranked like one that's in place" with scenarios {
@@ -255,7 +246,8 @@ test "a build whose switch is 0s is ranked like one that's in place" with scenar
     A broken build fails about 1 run in 8.
 
     """
-  expect_advice(eight_builds("switch b7 b3 0s"), "--current b7", expected)
+  input = hunt_file(8, "switch b7 b3 0s\npass b7 9\nfail b7 1", run: 10m, switch: 2m)
+  expect_advice(input, "--current b7", expected)
 }
 
 test "when every switch is free, the builds are still ranked by their worth" with scenarios {
@@ -279,7 +271,7 @@ test "when every switch is free, the builds are still ranked by their worth" wit
     A broken build fails about 1 run in 9.
 
     """
-  input = numbered_builds(6) + "run 30s\nswitch 0s\npass b2 4\npass b5 18\nfail b5 2\n"
+  input = hunt_file(6, "pass b2 4\npass b5 18\nfail b5 2", switch: 0s)
   expect_advice(input, "", expected)
 }
 
@@ -304,15 +296,8 @@ test "an untestable build has no row, even if it's in place" with scenarios {
     A broken build fails about 1 run in 8.
 
     """
-  expect_advice(eight_builds("untestable b4"), "--current b4", expected)
-}
-
-fn plain_hunt(count: Size, lines: Str) -> Text {
-  numbered_builds(count) + "run 30s\nswitch 5m\n{lines}"
-}
-
-fn flaky_hunt(count: Size, background: Str, results: Str) -> Text {
-  plain_hunt(count, "background {background}\n{results}")
+  input = hunt_file(8, "untestable b4\npass b7 9\nfail b7 1", run: 10m, switch: 2m)
+  expect_advice(input, "--current b4", expected)
 }
 
 test "a stray failure on an old build leaves the later ones suspect" with scenarios {
@@ -337,7 +322,7 @@ test "a stray failure on an old build leaves the later ones suspect" with scenar
 
     """
   results = "pass b1 39\npass b5 14\nfail b1 1\nfail b5 6"
-  expect_advice(flaky_hunt(6, "2%", results), "", expected)
+  expect_advice(hunt_file(6, "background 2%\n{results}"), "", expected)
 }
 
 test "a verdict counts the failures on the builds that it clears" with scenarios {
@@ -350,7 +335,7 @@ test "a verdict counts the failures on the builds that it clears" with scenarios
     """
   results = "pass b1 39\npass b3 58\npass b4 21\npass b5 14\n"
     + "fail b1 1\nfail b3 2\nfail b4 9\nfail b5 6"
-  expect_advice(flaky_hunt(6, "2%", results), "", expected)
+  expect_advice(hunt_file(6, "background 2%\n{results}"), "", expected)
 }
 
 test "a failure may just be background" with scenarios {
@@ -372,7 +357,7 @@ test "a failure may just be background" with scenarios {
 
     """
   results = "pass b3 29\nfail b3 1"
-  expect_advice(flaky_hunt(4, "5%", results), "--current b3", expected)
+  expect_advice(hunt_file(4, "background 5%\n{results}"), "--current b3", expected)
 }
 
 test "a likely culprit that has failed once is asked for a second failure" with scenarios {
@@ -395,7 +380,7 @@ test "a likely culprit that has failed once is asked for a second failure" with 
 
     """
   results = "pass b1 40\npass b2 2\npass b3 10\nfail b2 1\nfail b3 10"
-  expect_advice(flaky_hunt(4, "0.5%", results), "--current b2", expected)
+  expect_advice(hunt_file(4, "background 0.5%\n{results}"), "--current b2", expected)
 }
 
 test "the failures of a cleared build are counted even if it's untestable" with scenarios {
@@ -410,7 +395,7 @@ test "the failures of a cleared build are counted even if it's untestable" with 
     """
   results = "untestable b0\nuntestable b2\npass b0 1199\npass b1 30\npass b3 6\npass b4 12\n"
     + "fail b0 1\nfail b3 4\nfail b4 8"
-  expect_advice(flaky_hunt(5, "0.1%", results), "", expected)
+  expect_advice(hunt_file(5, "background 0.1%\n{results}"), "", expected)
 }
 
 test "a verdict that no build has the bug counts every failure" with scenarios {
@@ -422,7 +407,7 @@ test "a verdict that no build has the bug counts every failure" with scenarios {
 
     """
   results = "pass b2 1910\nfail b2 90"
-  expect_advice(flaky_hunt(3, "5%", results), "--confidence 90", expected)
+  expect_advice(hunt_file(3, "background 5%\n{results}"), "--confidence 90", expected)
 }
 
 test "a background rate of 0% changes nothing" with scenarios {
@@ -442,7 +427,7 @@ test "a background rate of 0% changes nothing" with scenarios {
     """
   results = "pass b1 39\npass b3 58\npass b4 21\npass b5 14\n"
     + "fail b1 1\nfail b3 2\nfail b4 9\nfail b5 6"
-  expect_advice(flaky_hunt(6, "0%", results), "", expected)
+  expect_advice(hunt_file(6, "background 0%\n{results}"), "", expected)
 }
 
 test "a hunt can start from a sighting alone" with scenarios {
@@ -466,7 +451,7 @@ test "a hunt can start from a sighting alone" with scenarios {
     A failure was seen, but no counted run has failed yet.
 
     """
-  input = plain_hunt(7, "seen b6")
+  input = hunt_file(7, "seen b6")
   expect_advice(input, "", expected)
 }
 
@@ -477,7 +462,7 @@ test "a sighting stays out of the estimated rate" with scenarios {
     A broken build fails about 1 run in 8.
 
     """
-  input = plain_hunt(6, "seen b5\npass b2 300\npass b3 9\nfail b3 1")
+  input = hunt_file(6, "seen b5\npass b2 300\npass b3 9\nfail b3 1")
   expect_advice(input, "", expected)
 }
 
@@ -488,7 +473,7 @@ test "a sighting is failure enough for a verdict" with scenarios {
     A failure was seen, but no counted run has failed yet.
 
     """
-  input = plain_hunt(3, "seen b1\npass b0 500")
+  input = hunt_file(3, "seen b1\npass b0 500")
   expect_advice(input, "", expected)
 }
 
@@ -510,7 +495,7 @@ test "sightings may stand anywhere and be repeated, and the oldest rules out the
     A broken build fails about 1 run in 6.
 
     """
-  input = "seen b2\n" + plain_hunt(6, "seen b2\nseen b4\npass b0 4\npass b5 11\nfail b5 2")
+  input = "seen b2\n" + hunt_file(6, "seen b2\nseen b4\npass b0 4\npass b5 11\nfail b5 2")
   expect_advice(input, "--current b5", expected)
 }
 
@@ -523,7 +508,7 @@ test "a sighting may be on an untestable build" with scenarios {
     A failure was seen, but no counted run has failed yet.
 
     """
-  input = plain_hunt(4, "untestable b1\nuntestable b2\nseen b2\npass b0 200")
+  input = hunt_file(4, "untestable b1\nuntestable b2\nseen b2\npass b0 200")
   expect_advice(input, "", expected)
 }
 
@@ -543,7 +528,7 @@ test "a single pass doesn't clear the build before a sighting" with scenarios {
     A failure was seen, but no counted run has failed yet.
 
     """
-  input = plain_hunt(2, "seen b1\npass b0 1")
+  input = hunt_file(2, "seen b1\npass b0 1")
   expect_advice(input, "--confidence 55", expected)
 }
 
@@ -567,7 +552,7 @@ test "with a background rate, a sighting rules nothing out" with scenarios {
     A broken build fails about 1 run in 3, counting the background.
 
     """
-  input = flaky_hunt(6, "2%", "seen b5\npass b1 39\npass b4 14\nfail b1 1\nfail b4 6")
+  input = hunt_file(6, "background 2%\nseen b5\npass b1 39\npass b4 14\nfail b1 1\nfail b4 6")
   expect_advice(input, "", expected)
 }
 
@@ -583,7 +568,7 @@ test "with a background rate, a verdict doesn't hide a sighting on a build that 
     """
   results = "seen b2\nseen b5\npass b1 39\npass b3 58\npass b4 21\npass b5 14\n"
     + "fail b1 1\nfail b3 2\nfail b4 9\nfail b5 6"
-  expect_advice(flaky_hunt(6, "2%", results), "", expected)
+  expect_advice(hunt_file(6, "background 2%\n{results}"), "", expected)
 }
 
 test "of two groups that are exactly as likely, the older is listed first" with scenarios {
@@ -606,7 +591,7 @@ test "of two groups that are exactly as likely, the older is listed first" with 
     No failure has been recorded, so the bug may just be rare.
 
     """
-  input = plain_hunt(7, "untestable b0 b1 b5\npass b4")
+  input = hunt_file(7, "untestable b0 b1 b5\npass b4")
   expect_advice(input, "", expected)
 }
 
@@ -626,7 +611,7 @@ test "a trial that waits for a rare failure has a fair chance of it" with scenar
     A broken build fails about 1 run in 49, counting the background.
 
     """
-  input = flaky_hunt(2, "0.1%", "untestable b0\nfail b0 20\npass b0 980")
+  input = hunt_file(2, "background 0.1%\nuntestable b0\nfail b0 20\npass b0 980")
   expect_advice(input, "", expected)
 }
 
@@ -647,7 +632,7 @@ test "a trial that waits for a second failure after a sighting has a fair chance
     A broken build fails about 1 run in 7, counting the background.
 
     """
-  input = flaky_hunt(2, "2%", "untestable b0\nfail b0 30\npass b0 170\nseen b1")
+  input = hunt_file(2, "background 2%\nuntestable b0\nfail b0 30\npass b0 170\nseen b1")
   expect_advice(input, "", expected)
 }
 
@@ -668,7 +653,7 @@ test "an answer that lacks one pass is asked for just one" with scenarios {
 
     """
   gap = List.filled_by(40, at => "b{at + 1}").join(" ")
-  input = plain_hunt(42, "untestable {gap}\npass b0 1\nfail b41 2\npass b41 2000")
+  input = hunt_file(42, "untestable {gap}\npass b0 1\nfail b41 2\npass b41 2000")
   expect_advice(input, "--current b0", expected)
 }
 
@@ -680,7 +665,7 @@ test "a verdict warns of a broken build that fails far more than the others" wit
     A broken build fails about 1 run in 41.
 
     """
-  input = plain_hunt(3, "pass b0 1000\nfail b0\npass b1 1000\nfail b2 50\npass b2 50")
+  input = hunt_file(3, "pass b0 1000\nfail b0\npass b1 1000\nfail b2 50\npass b2 50")
   expect_advice(input, "", expected)
 }
 
@@ -693,7 +678,7 @@ test "a verdict warns of a cleared build that fails far more than the others" wi
     Put down to the background: 20 failures in 10,120 runs of cleared builds.
 
     """
-  input = flaky_hunt(3, "2%", "pass b0 100\nfail b1 20\npass b2 10000")
+  input = hunt_file(3, "background 2%\npass b0 100\nfail b1 20\npass b2 10000")
   expect_advice(input, "", expected)
 }
 
@@ -708,7 +693,7 @@ test "a warning follows the list of builds, and may be of too few failures" with
 
     """
   results = "pass b0 40\npass b2 99\nfail b2\npass b3 500\nfail b3 500"
-  input = plain_hunt(4, "untestable b1\n{results}")
+  input = hunt_file(4, "untestable b1\n{results}")
   expect_advice(input, "", expected)
 }
 
@@ -722,7 +707,7 @@ test "four failures are too few for a warning, even with a sighting" with scenar
 
     """
   results = "fail b0 4\npass b1 300\nfail b2 1\npass b2 1\nfail b3 20\npass b3 20"
-  input = flaky_hunt(4, "2%", "seen b0\nseen b2\n{results}")
+  input = hunt_file(4, "background 2%\nseen b0\nseen b2\n{results}")
   expect_advice(input, "--confidence 90", expected)
 }
 
@@ -844,11 +829,11 @@ test "mistakes are reported with their exit codes" with scenarios {
   with_tool(() => {
     expect run_command("", input: builds + "pass r9")
       == refusal(1, "line 12: there's no build named r9")
-    expect run_command("", input: flaky_hunt(2, "0.02", "fail b1")) == refusal(
+    expect run_command("", input: hunt_file(2, "background 0.02\nfail b1")) == refusal(
       1,
       "line 5: 0.02 isn't a rate from 0% to 50% with up to four decimals, such as 2.5%",
     )
-    expect run_command("", input: plain_hunt(2, "seen b1 3"))
+    expect run_command("", input: hunt_file(2, "seen b1 3"))
       == refusal(1, "line 5: expected seen BUILD")
     expect run_command("", input: "") == refusal(1, "there has to be a line of the form build NAME")
     scenarios.write_file("latin1", [0xe9])

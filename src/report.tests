@@ -4,7 +4,7 @@ import ./hunt
 import ./libm { Libm }
 import ./printed
 import ./random_hunts
-import ./samples { StdMath }
+import ./samples { StdMath, hunt_file }
 
 fn hunt_with(lines: Str) -> Hunt { hunt.parse("run 1s\nswitch 1s\nbuild a\nbuild b\n{lines}") }
 
@@ -77,13 +77,12 @@ fn expect_listed_by(input: Hunt, weight: fn(Size) -> Int) {
 
 // The builds are b0 and up, and about half of them are untestable.
 fn patchy_hunt(edit rng: Rng, count: Size, results: Str) -> Hunt {
-  var lines = "run 1s\nswitch 1s\n{results}\n"
+  var lines = "{results}\n"
   for build in 0..count {
-    lines += "build b{build}\n"
     if rng.below(2) == 0 { lines += "untestable b{build}\n" }
   }
 
-  hunt.parse(lines)
+  hunt.parse(hunt_file(count, lines))
 }
 
 test "suspects are in the order of their exact odds, however many runs there were" {

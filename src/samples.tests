@@ -1,4 +1,4 @@
-// Short ways to write a history in a test.
+// Short ways to write a history or a hunt in a test.
 import ./background { Background, no_background }
 import ./history { Build, Tally }
 import ./libm { Libm }
@@ -12,6 +12,17 @@ pub fn sighted(build: Build) -> Build { Build { ..build, has_sighting: true } }
 
 // A build that gave its results while it could still be tested.
 pub fn lost(build: Build) -> Build { Build { ..build, is_testable: false } }
+
+// A hunt's file, which has the builds b0 and up, the two times, and then these lines.
+pub fn hunt_file(
+  build_count: Size,
+  lines: Str,
+  run: Duration = 30s,
+  switch: Duration = 5m,
+) -> Text {
+  builds = List.filled_by(build_count, at => "build b{at}\n").join("")
+  "{builds}run {run}\nswitch {switch}\n{lines}"
+}
 
 // A history that's small enough for a slow model. Most builds have no failure, so that many starts
 // stay possible.
