@@ -1,10 +1,6 @@
 // These tests run the real main on a simulated machine.
-import random { Rng }
 import server/scenarios { CommandResult, run_command, start_command }
-import ./libm { Libm }
-import ./printed { Answer }
-import ./random_hunts { SmallHunt }
-import ./samples { StdMath, hunt_file }
+import ./samples { hunt_file }
 
 const builds = """
   run 30s
@@ -23,11 +19,11 @@ const builds = """
 
 const first_results = "pass r108 8\nfail r108 2\npass r101 10\n"
 
-fn with_tool(scene: fn()) {
+pub fn with_tool(scene: fn()) {
   scenarios.run(main, autostart: false, files: [("hunt.txt", builds + first_results)], scene)
 }
 
-fn advice_after(results: Str, options: Str = "") -> Text {
+pub fn advice_after(results: Str, options: Str = "") -> Text {
   outcome = run_command(options, input: builds + results)
   expect outcome.exit_code == 0 and outcome.stderr == ""
   outcome.stdout
@@ -709,104 +705,6 @@ test "four failures are too few for a warning, even with a sighting" with scenar
   results = "fail b0 4\npass b1 300\nfail b2 1\npass b2 1\nfail b3 20\npass b3 20"
   input = hunt_file(4, "background 2%\nseen b0\nseen b2\n{results}")
   expect_advice(input, "--confidence 90", expected)
-}
-
-type BuildNumber = Int where 101 <= it <= 108
-data Run { build: BuildNumber, passes: u8, has_failed: Bool }
-
-test "the same results give the same advice in any order, however they're split up" (
-  runs: List<Run>,
-  seed: u64,
-) with scenarios {
-  var entered = "", one_by_one = List<Text>()
-  for run in runs {
-    entered.add("pass r{run.build} {run.passes}\nfail r{run.build} {Int(run.has_failed)}\n")
-    one_by_one.grow_by(run.passes, "pass r{run.build}")
-    if run.has_failed { one_by_one.push("fail r{run.build}") }
-  }
-
-  var rng = random.new(seed)
-  rng.shuffle(edit one_by_one)
-  with_tool(() => {
-    expect advice_after(one_by_one.join("\n")) == advice_after(entered)
-  })
-}
-
-test "the advice is the same wherever the other lines stand among the builds" (seed: u64)
-    with scenarios, Libm = StdMath {} {
-  var rng = random.new(seed)
-  plain = random_hunts.draw(edit rng)
-  flaky = random_hunts.draw_flaky(edit rng)
-  sighted = random_hunts.draw_sighted(edit rng)
-  with_tool(() => {
-    for small in [plain, flaky, sighted] {
-      outcome = run_command(small.options(), input: small.file(edit rng))
-      expect outcome.exit_code == 0
-      expect run_command(small.options(), input: small.file(edit rng)) == outcome
-    }
-  })
-}
-
-test "a background rate of 0% gives the same advice as none" (seed: u64)
-    with scenarios, Libm = StdMath {} {
-  var rng = random.new(seed)
-  small = random_hunts.draw(edit rng)
-  input = small.file(edit rng)
-  with_tool(() => {
-    expect run_command(small.options(), input: "background 0%\n{input}")
-      == run_command(small.options(), input: input)
-  })
-}
-
-// Runs the command on a random hunt, and returns the kind of answer that it gave.
-fn try_random_hunt(seed: u64, draw: fn(edit Rng) -> SmallHunt) -> Answer {
-  var rng = random.new(seed)
-  small = draw(edit rng)
-  outcome = run_command(small.options(), input: small.file(edit rng))
-  expect outcome.exit_code == 0 and outcome.stderr == ""
-  printed.expect_as_modeled(small, outcome.stdout)
-}
-
-test "every name and figure that's printed is the model's" (seed: u64)
-    with scenarios, Libm = StdMath {} {
-  with_tool(() => { _ = try_random_hunt(seed, random_hunts.draw) })
-}
-
-test "a fixed set of hunts prints what the model says, in each kind of answer"
-    with scenarios, Libm = StdMath {} {
-  set_time_limit(120s)
-  with_tool(() => {
-    answers = List.filled_by(300, seed => try_random_hunt(u64(seed), random_hunts.draw))
-    for kind in Answer.all { expect answers.count(answer => answer == kind) >= 30 }
-  })
-}
-
-test "with a background rate, every name and figure is the model's" (seed: u64)
-    with scenarios, Libm = StdMath {} {
-  with_tool(() => { _ = try_random_hunt(seed, random_hunts.draw_flaky) })
-}
-
-test "a fixed set of flaky hunts prints what the model says, in each kind of answer"
-    with scenarios, Libm = StdMath {} {
-  set_time_limit(480s)
-  with_tool(() => {
-    answers = List.filled_by(400, seed => try_random_hunt(u64(seed), random_hunts.draw_flaky))
-    for kind in Answer.all { expect answers.count(answer => answer == kind) >= 30 }
-  })
-}
-
-test "with sightings, every name and figure is the model's" (seed: u64)
-    with scenarios, Libm = StdMath {} {
-  with_tool(() => { _ = try_random_hunt(seed, random_hunts.draw_sighted) })
-}
-
-test "a fixed set of hunts with sightings prints what the model says, in each kind of answer"
-    with scenarios, Libm = StdMath {} {
-  set_time_limit(480s)
-  with_tool(() => {
-    answers = List.filled_by(400, seed => try_random_hunt(u64(seed), random_hunts.draw_sighted))
-    for kind in Answer.all { expect answers.count(answer => answer == kind) >= 20 }
-  })
 }
 
 test "control characters in the file don't reach the terminal" with scenarios {

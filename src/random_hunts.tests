@@ -22,7 +22,18 @@ pub data SmallHunt {
 
 fn pick(edit rng: Rng, choices: [Int]) -> Int { choices[rng.below(choices.size)] }
 
-pub fn draw(edit rng: Rng) -> SmallHunt {
+pub type Kind = plain | flaky | sighted
+
+pub fn draw(edit rng: Rng, kind: Kind) -> SmallHunt {
+  match kind {
+    :plain => draw_plain(edit rng)
+    :flaky => draw_flaky(edit rng)
+    :sighted => draw_sighted(edit rng)
+  }
+}
+
+// This has no background rate and no sighting.
+fn draw_plain(edit rng: Rng) -> SmallHunt {
   count = 1 + rng.below(names.size)
   culprit = rng.below(count + 1)
 
@@ -59,8 +70,8 @@ pub fn draw(edit rng: Rng) -> SmallHunt {
 }
 
 // This has a background rate, and stray failures on any build.
-pub fn draw_flaky(edit rng: Rng) -> SmallHunt {
-  var hunt = draw(edit rng)
+fn draw_flaky(edit rng: Rng) -> SmallHunt {
+  var hunt = draw_plain(edit rng)
   per_million = pick(edit rng, [100, 1000, 5001, 20_000, 100_000, 500_000])
   hunt.background = Background { per_million }
   for edit build in hunt.builds {
@@ -74,8 +85,8 @@ pub fn draw_flaky(edit rng: Rng) -> SmallHunt {
 }
 
 // This has at least one sighting, on any build. Half of these hunts have a background rate.
-pub fn draw_sighted(edit rng: Rng) -> SmallHunt {
-  var hunt = if rng.below(2) == 0 { draw(edit rng) } else { draw_flaky(edit rng) }
+fn draw_sighted(edit rng: Rng) -> SmallHunt {
+  var hunt = if rng.below(2) == 0 { draw_plain(edit rng) } else { draw_flaky(edit rng) }
   for _ in 0..pick(edit rng, [1, 1, 3]) {
     build = rng.below(hunt.builds.size)
     hunt.builds[build].has_sighting = true

@@ -154,7 +154,7 @@ test "a verdict names the builds that it clears despite a sighting, and counts n
 
 // Gives a random verdict on results that needn't fit it, and returns whether it has a warning.
 fn try_random_verdict(edit rng: Rng) -> Bool {
-  var small = random_hunts.draw_sighted(edit rng)
+  var small = random_hunts.draw(edit rng, :sighted)
   for edit build in small.builds {
     build.tally = Tally {
       passes: [0, 1, 20, 60, 1500][rng.below(5)],
