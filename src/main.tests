@@ -105,195 +105,10 @@ test "the options and the switching times change the advice" with scenarios {
   })
 }
 
-fn expect_advice(input: Str, options: Str, expected: Str) {
+pub fn expect_advice(input: Str, options: Str, expected: Str) {
   scenarios.run(main, autostart: false, files: [("hunt.txt", input)], () => {
     expect run_command("hunt.txt {options}") == CommandResult { stdout: expected }
   })
-}
-
-test "the advice stays on the build that's in place while that teaches more than a switch"
-    with scenarios {
-  expected = """
-    Next: test b1 up to 5 times, and stop if it fails.
-
-    Best trials for the time:
-      build  runs  time  may fail  bits gained
-      b1        5  2.4m      5.1%        0.182
-      b2       10  8.5m     46.4%        0.653
-
-    Suspects:
-      44.4%  b2
-      44.4%  b3
-       5.6%  b0 (or earlier)
-       5.6%  b1
-
-    A broken build fails about 1 run in 4.
-
-    """
-  expect_advice(hunt_file(4, "pass b1 10\npass b3 6\nfail b3 2"), "--current b1", expected)
-}
-
-test "the advice is to switch once the build that's in place teaches less" with scenarios {
-  expected = """
-    Next: test b2 up to 10 times, and stop if it fails.
-
-    Best trials for the time:
-      build  runs  time  may fail  bits gained
-      b2       10  8.5m     45.5%        0.664
-      b1        5  2.5m      3.8%        0.145
-
-    Suspects:
-      45.6%  b2
-      45.6%  b3
-       4.4%  b0 (or earlier)
-       4.4%  b1
-
-    A broken build fails about 1 run in 4.
-
-    """
-  expect_advice(hunt_file(4, "pass b1 12\npass b3 6\nfail b3 2"), "--current b1", expected)
-}
-
-test "a row is shown if its build is worth over half of the first, whatever its batch"
-    with scenarios {
-  expected = """
-    Next: test b2 up to 10 times, and stop if it fails.
-
-    Best trials for the time:
-      build  runs  time  may fail  bits gained
-      b2       10  8.5m     44.4%        0.682
-      b1        5  2.5m      1.9%        0.087
-
-    Suspects:
-      47.4%  b2
-      47.4%  b3
-       2.6%  b0 (or earlier)
-       2.6%  b1
-
-    A broken build fails about 1 run in 4.
-
-    """
-  expect_advice(hunt_file(4, "pass b1 17\npass b3 6\nfail b3 2"), "--current b1", expected)
-}
-
-test "a row isn't shown if its build is worth less than half of the first" with scenarios {
-  expected = """
-    Next: test b2 up to 10 times, and stop if it fails.
-
-    Best trials for the time:
-      build  runs  time  may fail  bits gained
-      b2       10  8.5m     44.3%        0.685
-
-    Suspects:
-      47.7%  b2
-      47.7%  b3
-       2.3%  b0 (or earlier)
-       2.3%  b1
-
-    A broken build fails about 1 run in 4.
-
-    """
-  expect_advice(hunt_file(4, "pass b1 18\npass b3 6\nfail b3 2"), "--current b1", expected)
-}
-
-test "the build that's in place is listed by its worth, and keeps its longer batch" with scenarios {
-  expected = """
-    Next: test b2 up to 2 times, and stop if it fails.
-
-    Best trials for the time:
-      build  runs   time  may fail  bits gained
-      b2        2  21.5m      8.8%        0.135
-      b3        3  30.2m     16.0%        0.182
-      b4       10   1.3h     40.0%        0.382
-
-    Suspects:
-      12.5%  b0 (or earlier)
-      12.5%  b1
-      12.5%  b2
-      12.5%  b3
-      12.5%  b4
-      37.5%  (3 others)
-
-    A broken build fails about 1 run in 8.
-
-    """
-  input = hunt_file(8, "pass b7 9\nfail b7 1", run: 10m, switch: 2m)
-  expect_advice(input, "--current b4", expected)
-}
-
-test "a build whose switch is 0s is ranked like one that's in place" with scenarios {
-  expected = """
-    Next: test b3 up to 5 times, and stop if it fails.
-
-    Best trials for the time:
-      build  runs   time  may fail  bits gained
-      b3        5  44.6m     22.5%        0.272
-      b2        2  21.5m      8.8%        0.135
-      b1        2  21.7m      5.9%        0.126
-
-    Suspects:
-      12.5%  b0 (or earlier)
-      12.5%  b1
-      12.5%  b2
-      12.5%  b3
-      12.5%  b4
-      37.5%  (3 others)
-
-    A broken build fails about 1 run in 8.
-
-    """
-  input = hunt_file(8, "switch b7 b3 0s\npass b7 9\nfail b7 1", run: 10m, switch: 2m)
-  expect_advice(input, "--current b7", expected)
-}
-
-test "when every switch is free, the builds are still ranked by their worth" with scenarios {
-  expected = """
-    Next: test b2 up to 10 times, and stop if it fails.
-
-    Best trials for the time:
-      build  runs  time  may fail  bits gained
-      b2       10  4.4m     22.6%        0.393
-      b1        5  2.4m      9.8%        0.215
-      b3       20  6.9m     47.2%        0.570
-
-    Suspects:
-      20.4%  b3
-      20.4%  b4
-      20.4%  b5
-      12.9%  b0 (or earlier)
-      12.9%  b1
-      12.9%  (1 other)
-
-    A broken build fails about 1 run in 9.
-
-    """
-  input = hunt_file(6, "pass b2 4\npass b5 18\nfail b5 2", switch: 0s)
-  expect_advice(input, "", expected)
-}
-
-test "an untestable build has no row, even if it's in place" with scenarios {
-  expected = """
-    Next: test b2 up to 2 times, and stop if it fails.
-
-    Best trials for the time:
-      build  runs   time  may fail  bits gained
-      b2        2  21.5m      8.8%        0.135
-      b3        3  30.2m     16.0%        0.182
-      b1        2  21.7m      5.9%        0.126
-
-    Suspects:
-      25.0%  b4 to b5: 2 suspects that no available test can separate
-      12.5%  b0 (or earlier)
-      12.5%  b1
-      12.5%  b2
-      12.5%  b3
-      25.0%  (2 others)
-
-    A broken build fails about 1 run in 8.
-
-    """
-  input = hunt_file(8, "untestable b4\npass b7 9\nfail b7 1", run: 10m, switch: 2m)
-  expect_advice(input, "--current b4", expected)
 }
 
 test "a stray failure on an old build leaves the later ones suspect" with scenarios {
@@ -354,29 +169,6 @@ test "a failure may just be background" with scenarios {
     """
   results = "pass b3 29\nfail b3 1"
   expect_advice(hunt_file(4, "background 5%\n{results}"), "--current b3", expected)
-}
-
-test "a likely culprit that has failed once is asked for a second failure" with scenarios {
-  expected = """
-    Next: test b2 up to 2 times, and stop if it fails.
-    One answer is likely enough, but it can't be named without more results from this build.
-
-    Best trials for the time:
-      build  runs   time  may fail  bits gained
-      b2        2  46.5s     68.1%        0.063
-
-    Suspects:
-      96.1%  b2
-       3.9%  b3
-      <0.1%  b0 (or earlier)
-      <0.1%  b1
-      <0.1%  (no build has the bug)
-
-    A broken build fails about 1 run in 2, counting the background.
-
-    """
-  results = "pass b1 40\npass b2 2\npass b3 10\nfail b2 1\nfail b3 10"
-  expect_advice(hunt_file(4, "background 0.5%\n{results}"), "--current b2", expected)
 }
 
 test "the failures of a cleared build are counted even if it's untestable" with scenarios {
@@ -508,26 +300,6 @@ test "a sighting may be on an untestable build" with scenarios {
   expect_advice(input, "", expected)
 }
 
-test "a single pass doesn't clear the build before a sighting" with scenarios {
-  expected = """
-    Next: test b0 once.
-    One answer is likely enough, but it can't be named without more results from this build.
-
-    Best trials for the time:
-      build  runs  time  may fail  bits gained
-      b0        1  5.5m      8.0%        0.113
-
-    Suspects:
-      60.0%  b1
-      40.0%  b0 (or earlier)
-
-    A failure was seen, but no counted run has failed yet.
-
-    """
-  input = hunt_file(2, "seen b1\npass b0 1")
-  expect_advice(input, "--confidence 55", expected)
-}
-
 test "with a background rate, a sighting rules nothing out" with scenarios {
   expected = """
     Next: test b3 up to 10 times, and stop if it fails.
@@ -589,68 +361,6 @@ test "of two groups that are exactly as likely, the older is listed first" with 
     """
   input = hunt_file(7, "untestable b0 b1 b5\npass b4")
   expect_advice(input, "", expected)
-}
-
-test "a trial that waits for a rare failure has a fair chance of it" with scenarios {
-  expected = """
-    Next: test b1 up to 50 times, and stop if it fails.
-    One answer is likely enough, but it can't be named without more results from this build.
-
-    Best trials for the time:
-      build  runs   time  may fail  bits gained
-      b1       50  20.8m     63.5%        0.000
-
-    Suspects:
-      >99.9%  b0 (or earlier) to b1: 2 suspects that no available test can separate
-       <0.1%  (no build has the bug)
-
-    A broken build fails about 1 run in 49, counting the background.
-
-    """
-  input = hunt_file(2, "background 0.1%\nuntestable b0\nfail b0 20\npass b0 980")
-  expect_advice(input, "", expected)
-}
-
-test "a trial that waits for a second failure after a sighting has a fair chance of it"
-    with scenarios {
-  expected = """
-    Next: test b1 up to 5 times, and stop if it fails.
-    One answer is likely enough, but it can't be named without more results from this build.
-
-    Best trials for the time:
-      build  runs  time  may fail  bits gained
-      b1        5  6.9m     55.5%        0.000
-
-    Suspects:
-      >99.9%  b0 (or earlier) to b1: 2 suspects that no available test can separate
-       <0.1%  (no build has the bug)
-
-    A broken build fails about 1 run in 7, counting the background.
-
-    """
-  input = hunt_file(2, "background 2%\nuntestable b0\nfail b0 30\npass b0 170\nseen b1")
-  expect_advice(input, "", expected)
-}
-
-test "an answer that lacks one pass is asked for just one" with scenarios {
-  expected = """
-    Next: test b0 once.
-    One answer is likely enough, but it can't be named without more results from this build.
-
-    Best trials for the time:
-      build  runs   time  may fail  bits gained
-      b0        1  30.0s     <0.1%        0.000
-
-    Suspects:
-      97.6%  b1 to b41: 41 suspects that no available test can separate
-       2.4%  b0 (or earlier)
-
-    A broken build fails about 1 run in 801.
-
-    """
-  gap = List.filled_by(40, at => "b{at + 1}").join(" ")
-  input = hunt_file(42, "untestable {gap}\npass b0 1\nfail b41 2\npass b41 2000")
-  expect_advice(input, "--current b0", expected)
 }
 
 test "a verdict warns of a broken build that fails far more than the others" with scenarios {
