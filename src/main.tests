@@ -81,6 +81,8 @@ test "mistakes are reported with their exit codes" with scenarios {
     expect run_command("x") == refusal(2, "\"x\": no such file or folder")
     expect run_command("hunt.txt --current r9")
       == refusal(2, "--current: there's no build named r9")
+    scenarios.write_file("two.txt", hunt_file(2, "fail b1"))
+    expect run_command("two.txt --current b2") == refusal(2, "--current: there's no build named b2")
     expect run_command("hunt.txt --confidence 100")
       == refusal(2, "--confidence: has to be above 50 and at most 99.9999 (see --help)")
   })

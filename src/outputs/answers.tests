@@ -93,3 +93,63 @@ test "of two groups that are exactly as likely, the older is listed first" with 
   input = hunt_file(7, "untestable b0 b1 b5\npass b4")
   expect_advice(input, "", expected)
 }
+
+test "a verdict counts results that stand before the builds, and tidies a description"
+    with scenarios {
+  expected = """
+    Likely culprit (99.3%): v2 Cache the config
+
+    A broken build fails about 68% of its runs.
+
+    """
+  input = """
+    # Results may come first.
+    fail v2 6
+    pass v1 6
+
+    build v1 Release 2.4
+    build v2 Cache   the config
+    build v3
+    pass v2
+    pass v2
+    run 30s
+    switch 5m
+
+    """
+  with_tool(() => {
+    expect run_command("", input: input) == CommandResult { stdout: expected }
+  })
+}
+
+test "if no build can be tested, the verdict is given at once" with scenarios {
+  expected = """
+    Likely one of these (100%), which no available test can separate:
+      25.0%  b0 (or earlier)
+      25.0%  b1
+      50.0%  (no build has the bug)
+
+    No failure has been recorded, so the bug may just be rare.
+
+    """
+  input = hunt_file(2, "untestable b0\nuntestable b1")
+  expect_advice(input, "", expected)
+}
+
+test "untestable newest builds are listed as one suspect with no build at all" with scenarios {
+  expected = """
+    Next: test b0 up to 10 times, and stop if it fails.
+
+    Best trials for the time:
+      build  runs  time  may fail  bits gained
+      b0       10  9.9m      4.0%        0.159
+
+    Suspects:
+      91.6%  b1 or later, or no build at all: no available test can separate these
+       8.4%  b0 (or earlier)
+
+    No failure has been recorded, so the bug may just be rare.
+
+    """
+  input = hunt_file(3, "untestable b1\nuntestable b2\npass b0 3")
+  expect_advice(input, "", expected)
+}

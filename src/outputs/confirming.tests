@@ -107,3 +107,23 @@ test "a trial that waits for a second failure after a sighting has a fair chance
   input = hunt_file(2, "background 2%\nuntestable b0\nfail b0 30\npass b0 170\nseen b1")
   expect_advice(input, "", expected)
 }
+
+test "an answer that's only likely for its size is asked for two passes before it" with scenarios {
+  expected = """
+    Next: test b0 up to 2 times, and stop if it fails.
+    One answer is likely enough, but it can't be named without more results from this build.
+
+    Best trials for the time:
+      build  runs  time  may fail  bits gained
+      b0        2  6.0m      4.4%        0.142
+
+    Suspects:
+      87.5%  b1 to b7: 7 suspects that no available test can separate
+      12.5%  b0 (or earlier)
+
+    A broken build fails about 1 run in 5.
+
+    """
+  input = hunt_file(8, "untestable b1 b2 b3 b4 b5 b6\npass b7 9\nfail b7 2")
+  expect_advice(input, "--confidence 80", expected)
+}

@@ -187,3 +187,28 @@ test "an untestable build has no row, even if it's in place" with scenarios {
   input = hunt_file(8, "untestable b4\npass b7 9\nfail b7 1", run: 10m, switch: 2m)
   expect_advice(input, "--current b4", expected)
 }
+
+test "a quick switch from the build that's in place overrides a slow one from anywhere"
+    with scenarios {
+  expected = """
+    Next: test b1 up to 2 times, and stop if it fails.
+
+    Best trials for the time:
+      build  runs  time  may fail  bits gained
+      b1        2  1.1m     12.5%        0.225
+
+    Suspects:
+      16.7%  b0 (or earlier)
+      16.7%  b1
+      16.7%  b2
+      16.7%  b3
+      16.7%  b4
+      16.7%  (1 other)
+
+    A broken build fails about 1 run in 5.
+
+    """
+  switches = "switch b1 1h\nswitch b2 1h\nswitch b5 b1 10s"
+  input = hunt_file(6, "{switches}\npass b5 8\nfail b5 2")
+  expect_advice(input, "--current b5", expected)
+}

@@ -56,3 +56,32 @@ test "four failures are too few for a warning, even with a sighting" with scenar
   input = hunt_file(4, "background 2%\nseen b0\nseen b2\n{results}")
   expect_advice(input, "--confidence 90", expected)
 }
+
+test "a warning comes before the rate, and the lines about the background after it" with scenarios {
+  expected = """
+    Likely one of these (>99.9%), which no available test can separate:
+      50.0%  b2
+      50.0%  b3
+    Warning: b0 failed 6 of 7 runs, but the other cleared builds failed 3 of 403. This verdict may be wrong.
+
+    A broken build fails about 1 run in 2, counting the background.
+    Put down to the background: the failures seen on b0, b1.
+    Put down to the background: 9 failures in 410 runs of cleared builds.
+
+    """
+  results = "seen b0\nseen b1\npass b0 1\npass b1 400\npass b3 12\nfail b0 6\nfail b1 3\nfail b3 9"
+  input = hunt_file(4, "background 2%\nuntestable b0\nuntestable b2\n{results}")
+  expect_advice(input, "", expected)
+}
+
+test "a warning names the older of two builds that are equally far out of line" with scenarios {
+  expected = """
+    Likely culprit (100%): b0 (or earlier)
+    Warning: b0 failed 10 of 100 runs, but the other broken builds failed 90 of 100. This verdict may be wrong.
+
+    A broken build fails about 1 run in 2.
+
+    """
+  input = hunt_file(2, "pass b0 90\npass b1 10\nfail b0 10\nfail b1 90")
+  expect_advice(input, "", expected)
+}
