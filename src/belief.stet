@@ -6,8 +6,7 @@ import math
 import ./background { Background }
 import ./history { Build, Tally }
 import ./libm { Libm }
-import ./mixed_rate { MixedRate }
-import ./rate { Rate }
+import ./rate_model { BrokenRate }
 import ./suspects { Group }
 
 // The chance that the bug started here, and the results on the builds that are broken if it did.
@@ -36,7 +35,8 @@ pub fn weigh(builds: [Build], background: Background) -> Belief {
     }
   }
 
-  var log_weights = map_tallies(tallies, tally => log_evidence(tally, background))
+  var log_weights =
+    map_tallies(tallies, tally => BrokenRate.after(tally, background).log_evidence())
   for start, edit log_weight in log_weights { log_weight += log_prior(start, builds.size) }
 
   var starts = List<Start>()
@@ -57,15 +57,6 @@ spec fn counts_runs_on(tally: Tally, builds: [Build]) -> Bool {
 // Most builds have no results, so long stretches of starts share a tally, and one call of `f`.
 fn map_tallies(tallies: [Tally], f: fn(Tally) -> F64) -> List<F64> {
   tallies.chunks_by(tally => tally).flat_map(alike => List.filled(alike.size, f(alike[0])))
-}
-
-// How well broken builds explain these results, apart from a factor that all the starts share.
-fn log_evidence(since: Tally, background: Background) -> F64 {
-  if background.is_zero() {
-    return Rate.after(since.failures, since.passes).log_likelihood()
-  }
-
-  MixedRate.after(since.failures, since.passes, background).log_likelihood_ratio()
 }
 
 // The builds are equally suspect. Before any result, it's as likely as not that none of
@@ -91,13 +82,7 @@ pub fn Belief.chance_of(self, group: Group) -> F64 {
 
 // Chances that are really equal may differ in their last digits, so this allows for rounding error.
 pub fn Belief.is_likelier(self, chance: F64, other: F64) -> Bool {
-  chance > other * (1.0 + @rounding_error())
-}
-
-// As a share of a chance. With no background rate, the logarithms behind the chances grow with the
-// failures, and so does their error. One pass still shifts the odds by at least 50 times as much.
-fn Belief.rounding_error(self) -> F64 {
-  if @background.is_zero() { 1e-11 + 2e-14 * F64(@starts[0].since.failures) } else { 1e-12 }
+  chance > other * (1.0 + rate_model.rounding_error(@starts[0].since.failures, @background))
 }
 
 // Puts the likeliest groups first, and the older first in a tie.
@@ -117,16 +102,7 @@ pub fn Belief.rank(self, groups: [Group]) -> List<Group> {
 // The expected share of a broken build's runs that fail, for any cause, if some build is broken.
 // It's only meaningful once a counted run has failed.
 pub fn Belief.failure_rate(self) -> F64 {
-  if @background.is_zero() {
-    return @starts.sum(it => it.chance * Rate.after(it.since.failures, it.since.passes).mean())
-  }
-
-  // No failure has ruled out the last start, which is that no build has the bug.
-  culprits = @starts[..@starts.size - 1]
-  chances = culprits.map(start => start.chance)
-  means = map_tallies(culprits.map(start => start.since), since => {
-    MixedRate.after(since.failures, since.passes, @background).mean()
-  })
-
-  math.exact_dot(chances, means) / math.exact_sum(chances)
+  tallies = @starts.map(start => start.since)
+  means = map_tallies(tallies, since => BrokenRate.after(since, @background).mean())
+  rate_model.overall_mean(@starts.map(start => start.chance), means, @background)
 }

@@ -60,21 +60,14 @@ pub fn MixedRate.forecast(self, runs: Size) -> Forecast {
   Forecast { failure_chance: failing / @total_weight, mean_runs: running / @total_weight }
 }
 
-// The forecast for a build that doesn't have the bug.
-pub fn sound_forecast(background: Background, runs: Size) -> Forecast {
-  if background.is_zero() {
-    return Forecast { failure_chance: 0.0, mean_runs: F64(runs) }
-  }
+// The chance that one run fails, and the logarithm of the chance that it passes.
+pub type KnownRate { chance: F64, log_pass: F64 }
 
-  KnownRate.new(Libm.log1p(-background.chance())).forecast(runs)
+pub fn KnownRate.new(log_pass: F64) -> KnownRate {
+  KnownRate { chance: -log_pass.expm1(), log_pass }
 }
 
-// The chance that one run fails, and the logarithm of the chance that it passes.
-data KnownRate { chance: F64, log_pass: F64 }
-
-fn KnownRate.new(log_pass: F64) -> KnownRate { KnownRate { chance: -log_pass.expm1(), log_pass } }
-
-fn KnownRate.forecast(self, runs: Size) -> Forecast {
+pub fn KnownRate.forecast(self, runs: Size) -> Forecast {
   failure_chance = -(F64(runs) * @log_pass).expm1()
   Forecast { failure_chance, mean_runs: failure_chance / @chance }
 }

@@ -5,8 +5,8 @@ import ./belief { Belief }
 import ./costs { Costs }
 import ./history { Build, Tally }
 import ./libm { Libm }
-import ./mixed_rate { MixedRate }
-import ./rate { Forecast, Rate }
+import ./rate { Forecast }
+import ./rate_model { BrokenRate }
 import ./suspects { Group }
 
 // Switch to a build, and run it up to `runs` times or until it fails.
@@ -58,7 +58,7 @@ data Batch {
 }
 
 fn Batch.new(runs: Size, background: Background) -> Batch {
-  if_sound = mixed_rate.sound_forecast(background, runs)
+  if_sound = rate_model.sound_forecast(background, runs)
   var batch = Batch { runs, if_sound, runs_saved: F64(runs) - if_sound.mean_runs }
   batch.count_as_sound(1.0)
   batch
@@ -91,13 +91,8 @@ data Forecasts { since: Tally? = none, by_size: List<Forecast> = [] }
 fn Forecasts.update(edit self, since: Tally, background: Background) {
   if @since == since { return }
   @since = since
-  if background.is_zero() {
-    rate = Rate.after(since.failures, since.passes)
-    @by_size = batch_sizes.map(runs => rate.forecast(runs))
-  } else {
-    rate = MixedRate.after(since.failures, since.passes, background)
-    @by_size = batch_sizes.map(runs => rate.forecast(runs))
-  }
+  rate = BrokenRate.after(since, background)
+  @by_size = batch_sizes.map(runs => rate.forecast(runs))
 }
 
 fn add_group(edit batches: [Batch], edit forecasts: Forecasts, belief: Belief, group: Group) {
