@@ -129,6 +129,44 @@ fn entropy(chance: F64) -> F64 {
   -(chance * chance.log2() + (1.0 - chance) * Libm.log1p(-chance) / F64(2).ln())
 }
 
+// Works out the trials on one build after another, oldest first. A build is broken under the same
+// groups of starts as an older one, and perhaps more, so each group is only added once.
+type Sweep {
+  groups: List<Group>,
+  groups_added: Size = 0,
+  batches: List<Batch>,
+  forecasts: Forecasts = Forecasts {},
+}
+  claim @batches.size == batch_sizes.size
+  claim every at, batch in @batches { batch.runs == batch_sizes[at] }
+
+fn Sweep.new(builds: [Build], belief: Belief) -> Sweep {
+  Sweep {
+    groups: suspects.groups(builds, belief.background),
+    batches: batch_sizes.map(runs => Batch(runs, belief.background)),
+  }
+}
+
+// Returns a trial for each size of batch, shortest first. The build has to be testable, and no
+// older than the last one that was asked about.
+fn Sweep.trials_on(
+  edit self,
+  build: Size,
+  belief: Belief,
+  switch_time: Duration,
+  run_time: Duration,
+) -> List<Trial> {
+  claim result.size == batch_sizes.size
+  claim every at, trial in result { trial.runs == batch_sizes[at] and trial.build == build }
+
+  while @groups.get(@groups_added) is some(group) and group.last <= build {
+    add_group(edit @batches, edit @forecasts, belief, group)
+    @groups_added += 1
+  }
+
+  @batches.map(batch => batch.trial(build, switch_time, run_time))
+}
+
 // Returns a trial for each size of batch on one testable build, shortest first.
 pub fn every_batch(
   builds: [Build],
@@ -145,15 +183,8 @@ pub fn every_batch(
     switch_time == costs.switch_time(current, build) and run_time == costs.run
   }
 
-  var batches = batch_sizes.map(runs => Batch(runs, belief.background)), forecasts = Forecasts {}
-  for group in suspects.groups(builds, belief.background) {
-    invariant every at, batch in batches { batch.runs == batch_sizes[at] }
-
-    if group.last <= build { add_group(edit batches, edit forecasts, belief, group) }
-  }
-
-  switch_time = costs.switch_time(current, build)
-  batches.map(batch => batch.trial(build, switch_time, costs.run))
+  var sweep = Sweep(builds, belief)
+  sweep.trials_on(build, belief, costs.switch_time(current, build), costs.run)
 }
 
 // Returns a candidate for each testable build, in the order of the builds.
@@ -191,22 +222,11 @@ pub fn best_of_each(
     switch_time == costs.switch_time(current, build) and run_time == costs.run
   }
 
-  groups = suspects.groups(builds, belief.background)
-  var batches = batch_sizes.map(runs => Batch(runs, belief.background)), forecasts = Forecasts {}
-  var candidates = List<Candidate>(), groups_added = 0
+  var sweep = Sweep(builds, belief), candidates = List<Candidate>()
   for position, build in builds {
-    invariant every at, batch in batches { batch.runs == batch_sizes[at] }
-
     if not build.is_testable { continue }
-
-    // Each testable build ends one more group, until the possible starts run out.
-    if groups.get(groups_added) is some(group) {
-      add_group(edit batches, edit forecasts, belief, group)
-      groups_added += 1
-    }
-
     switch_time = costs.switch_time(current, position)
-    options = batches.map(batch => batch.trial(position, switch_time, costs.run))
+    options = sweep.trials_on(position, belief, switch_time, costs.run)
     offer = best_batch(options, switch_time)
 
     // Whichever batch is chosen, it's on this build.
