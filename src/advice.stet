@@ -134,14 +134,12 @@ pub fn advise(
     return :explore(shortlist(trials.best_of_each(builds, belief, costs, current)))
   }
 
-  build = build_to_confirm(builds, belief.background, leader) else return :verdict(leader)
-  options = trials.every_batch(builds, belief, costs, current, build)
-  if build == leader.last {
-    return :confirm(batch_for_failure(options, belief.chance_of(leader)))
+  shortfall = find_shortfall(builds, belief.background, leader) else return :verdict(leader)
+  options = trials.every_batch(builds, belief, costs, current, shortfall.build)
+  match shortfall.lacks {
+    :failure => :confirm(batch_for_failure(options, belief.chance_of(leader)))
+    :passes(count) => :confirm(batch_for_passes(options, count))
   }
-
-  lacking = passes_to_clear - builds[build].tally.passes
-  :confirm(options.first_where(it => it.runs == lacking) else panic("1 and 2 are sizes of batch"))
 }
 
 spec fn is_likely_enough(builds: [Build], belief: Belief, group: Group, confidence: F64) -> Bool {
@@ -179,19 +177,26 @@ spec fn is_offered(candidates: [Candidate], trial: Trial) -> Bool {
   any candidate in candidates { identical(candidate.trial, trial) }
 }
 
+// A build at the edge of a likely group, and what it has to show before the group is named.
+data Shortfall { build: Size, lacks: Lack }
+type Lack = failure | passes(Size)
+
 // The odds alone don't name a group, since they can rest on one pass, or just on the group's size.
-// Returns a build at the group's edge that needs more results, if there is one.
-fn build_to_confirm(builds: [Build], background: Background, group: Group) -> Size? {
+// If it lacks both a failure and passes, the failure comes first.
+fn find_shortfall(builds: [Build], background: Background, group: Group) -> Shortfall? {
   failures_to_blame = if background.is_zero() { 1 } else { 2 }
   if group.last < builds.size and builds[group.last].known_failures() < failures_to_blame {
-    return group.last
+    return Shortfall { build: group.last, lacks: :failure }
   }
 
-  if group.first > 0 and builds[group.first - 1].tally.passes < passes_to_clear {
-    return group.first - 1
-  }
+  if group.first == 0 { return none }
+  before = group.first - 1
+  missing = passes_to_clear - builds[before].tally.passes
+  if missing > 0 { Shortfall { build: before, lacks: :passes(missing) } } else { none }
+}
 
-  none
+fn batch_for_passes(options: [Trial], count: Size) -> Trial {
+  options.first_where(trial => trial.runs == count) else panic("1 and 2 are sizes of batch")
 }
 
 // A likely answer has little left to teach, so this goes by the chance of the failure that it
