@@ -11,6 +11,9 @@ import ./trials { Trial }
 
 const max_groups_shown = 5
 
+const confirming_note =
+  "One answer is likely enough, but it can't be named without more results from this build.\n"
+
 pub fn render(hunt: Hunt, belief: Belief, advice: Advice) -> Text {
   // The first line names the build and the runs of the trial that was chosen, or the culprit.
   claim if advice is :confirm(trial) { asks_for(result, hunt, trial) }
@@ -40,21 +43,26 @@ pub fn render(hunt: Hunt, belief: Belief, advice: Advice) -> Text {
       or result.ends_with(sightings + background_line(history.total(hunt.builds[..group.first])))
   }
 
-  body = match advice {
-    :verdict(group) => verdict(hunt, belief, group) + warning(hunt, group)
-    :confirm(trial) => next_trial(hunt, trial)
-      + "One answer is likely enough, but it can't be named without more results from this build.\n"
-      + "\n{trial_table(hunt, [trial])}\n{suspect_table(hunt, belief)}"
-    :explore(best) =>
-      "{next_trial(hunt, best[0])}\n{trial_table(hunt, best)}\n{suspect_table(hunt, belief)}"
+  match advice {
+    :verdict(group) => verdict_report(hunt, belief, group)
+    :confirm(trial) => trial_report(hunt, belief, [trial], confirming_note)
+    :explore(best) => trial_report(hunt, belief, best, "")
   }
+}
 
-  var text = "{body}\n{rate_line(hunt, belief)}"
-  :verdict(group) = advice else return text
+fn verdict_report(hunt: Hunt, belief: Belief, group: Group) -> Text {
+  var text = "{verdict(hunt, belief, group)}{warning(hunt, group)}\n{rate_line(hunt, belief)}"
   sighted = sighted_before(hunt, group.first)
   if not sighted.is_empty() { text += sightings_line(sighted) }
   cleared = history.total(hunt.builds[..group.first])
-  if cleared.failures > 0 { text + background_line(cleared) } else { text }
+  if cleared.failures > 0 { text += background_line(cleared) }
+  text
+}
+
+// Asks for the first of these trials, and follows that line with the note.
+fn trial_report(hunt: Hunt, belief: Belief, best: [Trial], note: Str) -> Text {
+  "{next_trial(hunt, best[0])}{note}\n"
+    + "{trial_table(hunt, best)}\n{suspect_table(hunt, belief)}\n{rate_line(hunt, belief)}"
 }
 
 // The names of the builds before this start that have a sighting, oldest first.
