@@ -129,7 +129,8 @@ pub fn advise(
   leader = groups.max_by(group => belief.chance_of(group)) else panic("there's always a group")
 
   // With only one group, no test could change the answer.
-  is_settled = groups.size == 1 or belief.chance_of(leader) >= confidence
+  is_settled = suspects.is_only_group(builds, belief.background, leader)
+    or belief.chance_of(leader) >= confidence
   if not is_settled {
     return :explore(shortlist(trials.best_of_each(builds, belief, costs, current)))
   }

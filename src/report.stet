@@ -99,9 +99,8 @@ spec fn asks_for(text: Str, hunt: Hunt, trial: Trial) -> Bool {
 }
 
 fn verdict_chance(hunt: Hunt, belief: Belief, group: Group) -> Text {
-  is_only_group =
-    group.first == 0 and group.last == suspects.latest_start(hunt.builds, belief.background)
-  if is_only_group { "100%" } else { percent(belief.chance_of(group)) }
+  if suspects.is_only_group(hunt.builds, belief.background, group) { return "100%" }
+  percent(belief.chance_of(group))
 }
 
 fn verdict(hunt: Hunt, belief: Belief, group: Group) -> Text {

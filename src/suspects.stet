@@ -35,6 +35,11 @@ pub spec fn is_whole(builds: [Build], background: Background, group: Group) -> B
     and (group.last == latest_start(builds, background) or builds[group.last].is_testable)
 }
 
+// The group has every start that's still possible, so there's no other answer.
+pub fn is_only_group(builds: [Build], background: Background, group: Group) -> Bool {
+  group.first == 0 and group.last == latest_start(builds, background)
+}
+
 // Divides the starts that are still possible into groups, oldest first.
 pub fn groups(builds: [Build], background: Background) -> List<Group> {
   claim every group in result { is_whole(builds, background, group) }
