@@ -40,8 +40,8 @@ pub fn advise(
   // Nothing is blamed for a bug that hasn't been seen with it, or for one failure that may be
   // background. A sighting is one failure.
   claim if result is :verdict(group) and group.last < builds.size {
-    failures_on(builds[group.last]) > 0
-      and if belief.background.per_million > 0 { failures_on(builds[group.last]) >= 2 }
+    failures_with_sighting(builds[group.last]) > 0
+      and if belief.background.per_million > 0 { failures_with_sighting(builds[group.last]) >= 2 }
   }
 
   // Nobody is sent to reproduce a sighting, unless it's a single failure that may be background.
@@ -53,9 +53,9 @@ pub fn advise(
 
   // With no background rate, a failure or a sighting is never dismissed.
   claim if result is :verdict(group) and belief.background.per_million == 0 {
-    (every position in 0..group.first { failures_on(builds[position]) == 0 })
+    (every position in 0..group.first { failures_with_sighting(builds[position]) == 0 })
       and if group.last >= builds.size {
-        every build in builds { failures_on(build) == 0 }
+        every build in builds { failures_with_sighting(build) == 0 }
       }
   }
 
@@ -160,13 +160,13 @@ spec fn leads(builds: [Build], belief: Belief, group: Group) -> Bool {
 spec fn lacks_results(builds: [Build], belief: Belief, group: Group, position: Int) -> Bool {
   0 <= position < builds.size
     and ((position == group.first - 1 and builds[position].tally.passes < 2)
-      or (position == group.last and failures_on(builds[position]) == 0)
+      or (position == group.last and failures_with_sighting(builds[position]) == 0)
       or (position == group.last
-        and failures_on(builds[position]) == 1
+        and failures_with_sighting(builds[position]) == 1
         and belief.background.per_million > 0))
 }
 
-spec fn failures_on(build: Build) -> Int {
+spec fn failures_with_sighting(build: Build) -> Int {
   if build.has_sighting { build.tally.failures + 1 } else { build.tally.failures }
 }
 

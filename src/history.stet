@@ -26,8 +26,8 @@ pub fn add_up(entries: [Entry], build_count: Size) -> List<Tally> {
   // Every result is counted once, for its own build.
   claim result.size == build_count
   claim every build in 0..build_count {
-    result[build].passes == entries.sum(entry => passes_on(build, entry))
-      and result[build].failures == entries.sum(entry => failures_on(build, entry))
+    result[build].passes == entries.sum(entry => entry_passes(build, entry))
+      and result[build].failures == entries.sum(entry => entry_failures(build, entry))
   }
 
   var tallies = List.filled(build_count, Tally {})
@@ -43,11 +43,12 @@ pub fn add_up(entries: [Entry], build_count: Size) -> List<Tally> {
   tallies
 }
 
-pub spec fn passes_on(build: Int, entry: Entry) -> Int {
+// What one entry adds to a build's passes and failures.
+pub spec fn entry_passes(build: Int, entry: Entry) -> Int {
   if entry.build == build { entry.tally.passes } else { 0 }
 }
 
-pub spec fn failures_on(build: Int, entry: Entry) -> Int {
+pub spec fn entry_failures(build: Int, entry: Entry) -> Int {
   if entry.build == build { entry.tally.failures } else { 0 }
 }
 

@@ -34,11 +34,11 @@ spec fn count_on(words: [Str], keyword: Str, name: Str) -> Int {
 }
 
 spec fn Draft.passes_on(self, build: Int) -> Int {
-  @entries.sum(entry => history.passes_on(build, entry))
+  @entries.sum(entry => history.entry_passes(build, entry))
 }
 
 spec fn Draft.failures_on(self, build: Int) -> Int {
-  @entries.sum(entry => history.failures_on(build, entry))
+  @entries.sum(entry => history.entry_failures(build, entry))
 }
 
 // Something that a line can give a time for.

@@ -7,6 +7,11 @@ import big { Integer }
 import ./history { Build, Tally }
 import ./suspects { Group }
 
+// A build is out of line if its failures differ from E by more than this many failures, and by more
+// than this many times √E.
+const allowed_failures = 4
+const allowed_deviations = 4
+
 pub type Side = cleared | broken
 
 // One build's results, and those of its whole side, which include them.
@@ -112,6 +117,7 @@ spec fn square(item: Comparison) -> Int { difference(item) * difference(item) }
 
 spec fn scale(item: Comparison) -> Int { expected(item) * item.whole.runs() }
 
+// This states the limits itself, so that the proof fails if the code's are changed by mistake.
 spec fn is_outlier(item: Comparison) -> Bool {
   max(difference(item), -difference(item)) > 4 * item.whole.runs()
     and square(item) > 16 * scale(item)
@@ -125,26 +131,34 @@ proof fn further_is_transitive(a: Comparison, b: Comparison, c: Comparison) {
   claim if is_outlier(c) and is_further(a, b) and not is_further(c, b) { is_further(a, c) }
 }
 
-// The failures differ from E by more than 4, and by more than 4√E.
+// The second limit is compared in squares, to avoid the root.
 fn Comparison.is_out_of_line(self) -> Bool {
   claim result == is_outlier(self)
 
-  @excess().abs() > 4 * @whole.runs() and @excess() * @excess() > 16 * @variance()
+  excess = @excess_times_runs()
+  excess.abs() > allowed_failures * @whole.runs()
+    and excess * excess > allowed_deviations * allowed_deviations * @expected_times_runs_squared()
 }
 
 // This build is out by more times √E than the other. The products may not fit in an i128.
 fn Comparison.is_further_out(self, other: Comparison) -> Bool {
   claim result == is_further(self, other)
 
-  ours = Integer.from_i128(@excess() * @excess()).mul(Integer.from_i128(other.variance()))
-  theirs = Integer.from_i128(other.excess() * other.excess()).mul(Integer.from_i128(@variance()))
+  ours = @squared_excess().mul(Integer.from_i128(other.expected_times_runs_squared()))
+  theirs = other.squared_excess().mul(Integer.from_i128(@expected_times_runs_squared()))
   ours.compare(theirs) > 0
 }
 
+fn Comparison.squared_excess(self) -> Integer {
+  Integer.from_i128(@excess_times_runs() * @excess_times_runs())
+}
+
 // The failures less E, times the side's runs.
-fn Comparison.excess(self) -> i128 {
+fn Comparison.excess_times_runs(self) -> i128 {
   i128(@own.failures) * @whole.runs() - i128(@own.runs()) * @whole.failures
 }
 
 // E, times the square of the side's runs.
-fn Comparison.variance(self) -> i128 { i128(@own.runs()) * @whole.failures * @whole.runs() }
+fn Comparison.expected_times_runs_squared(self) -> i128 {
+  i128(@own.runs()) * @whole.failures * @whole.runs()
+}

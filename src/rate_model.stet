@@ -66,8 +66,21 @@ pub fn overall_mean(chances: [F64], means: [F64], background: Background) -> F64
   math.exact_dot(chances[..culprits], means[..culprits]) / math.exact_sum(chances[..culprits])
 }
 
-// As a share of a chance. With no background rate, the logarithms behind the chances grow with the
-// failures, and so does their error. One pass still shifts the odds by at least 50 times as much.
+// How far apart two equal chances may come out, as a share of either, after this many failures in
+// all. An error in a logarithm is that share of its chance. One pass still shifts the odds by at
+// least 50 times as much.
 pub fn rounding_error(failures: Size, background: Background) -> F64 {
-  if background.is_zero() { 1e-11 + 2e-14 * F64(failures) } else { 1e-12 }
+  if background.is_zero() { lgamma_error + error_per_failure * F64(failures) } else { grid_error }
 }
+
+// Below 1,000 passes, rate.stet subtracts lgammas of up to 6,000, whose last bit is worth about
+// 1e-12. This allows for ten of those.
+const lgamma_error = 1e-11
+
+// The lgamma of the failures grows by up to 20 with each, which makes its last bit worth up to
+// 4e-15 for each failure. This allows for five of those.
+const error_per_failure = 2e-14
+
+// This isn't a bound. Equal chances come from different grids, and in the ties that report.tests
+// tries, they agree to twelve digits.
+const grid_error = 1e-12

@@ -185,6 +185,7 @@ fn rate_line(hunt: Hunt, belief: Belief) -> Text {
     return "A failure was seen, but no counted run has failed yet.\n"
   }
 
+  // That chance can be exactly a half, and a plain `>` would leave the line to rounding error.
   if belief.starts.get(hunt.builds.size) is some(no_bug)
       and belief.is_likelier(no_bug.chance, 0.5) {
     return "The failures so far may all be background.\n"

@@ -53,6 +53,14 @@ test flaky_rate {
   10, "untestable b\nfail a\npass a" => "A broken build fails about 1 run in 2, counting the background."
 }
 
+test "failures aren't put down to the background when that's exactly even odds" {
+  // Each of b0 to b4 explains these results 16/15 as well as no bug does, and b5 2/3 as well.
+  input = hunt.parse(hunt_file(6, "background 25%\nfail b4\npass b5"))
+  odds = belief.weigh(input.builds, input.background)
+  expect odds.starts[6].chance.is_near(0.5, 1e-13)
+  expect rate_line(input, odds).starts_with("A broken build fails about ")
+}
+
 test "equal chances are listed older first, though rounding tells them apart" {
   // One failure of the newest build makes each build exactly as likely as that none has the bug.
   (percent, count) = each((25, 2), (10, 4), (4, 9), (1, 34))
