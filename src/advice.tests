@@ -125,20 +125,30 @@ test "a verdict that allows that no build has the bug needs no failures, and may
   expect flaky_advice([tested(100_000, 0), lost(tested(0, each(0, 1, 100)))]) == verdict(1, 2)
 }
 
-test "the advice follows the model's odds, and lists the best trial first" (history: SmallHistory) {
+test "a verdict is as likely as was asked, by the model's odds" (history: SmallHistory) {
   builds = builds_of(history)
-  match advice_for(builds) {
-    :verdict(group) => {
-      inside = model.worlds(builds).filter(world => group.first <= world.start <= group.last)
-      expect inside.sum(world => world.chance) > 0.949
-    }
-    :confirm(_) => {}
-    :explore(best) => {
-      candidates =
-        trials.best_of_each(builds, belief.weigh(builds, no_background), some_costs, none)
-      expect candidates.all(other => other.trial.bits_per_second() <= best[0].bits_per_second())
-      expect best.map(trial => -trial.bits_per_second()).is_sorted()
-      expect best.size <= 3
+  :verdict(group) = advice_for(builds) else return
+  inside = model.worlds(builds).filter(world => group.first <= world.start <= group.last)
+  expect inside.sum(world => world.chance) > 0.949
+}
+
+test "rows are ranked by their build's worth, which is a row's own pace if it pays for a switch" (
+  history: SmallHistory,
+) {
+  builds = builds_of(history)
+  odds = belief.weigh(builds, no_background)
+  for any_switch in [10s, 0s] {
+    costs = Costs { run: 1s, any_switch }
+    :explore(rows) = advise(builds, odds, costs, none, 0.95) else return
+    candidates = trials.best_of_each(builds, odds, costs, none)
+    worths = Map.of(candidates, it => (it.trial.build, it.worth))
+    expect candidates.all(other => other.worth <= worths[rows[0].build])
+    expect rows.map(row => -worths[row.build]).is_sorted()
+    expect rows.size <= 3
+
+    if any_switch > 0s {
+      expect candidates.all(it => it.trial.bits_per_second() == it.worth)
+      expect rows.all(row => row.bits_per_second() == worths[row.build])
     }
   }
 }
