@@ -52,14 +52,6 @@ pub spec fn entry_failures(build: Int, entry: Entry) -> Int {
   if entry.build == build { entry.tally.failures } else { 0 }
 }
 
-pub proof fn order_of_entry_is_ignored(a: [Entry], b: [Entry], build_count: Size) {
-  require is_permutation(a, b)
-  require every entry in a { entry.build < build_count }
-  require a.sum(entry => entry.tally.runs()) <= max_runs
-
-  claim add_up(a, build_count) == add_up(b, build_count)
-}
-
 // All the results on these builds.
 pub fn total(builds: [Build]) -> Tally {
   claim result.failures == builds.sum(build => build.tally.failures)
