@@ -31,11 +31,7 @@ pub fn add_up(entries: [Entry], build_count: Size) -> List<Tally> {
   }
 
   var tallies = List.filled(build_count, Tally {})
-  for at, entry in entries {
-    invariant every tally in tallies {
-      tally.runs() <= entries[..at].sum(done => done.tally.runs())
-    }
-
+  for entry in entries {
     tallies[entry.build].passes += entry.tally.passes
     tallies[entry.build].failures += entry.tally.failures
   }

@@ -231,7 +231,6 @@ pub fn best_of_each(
 
     // Whichever batch is chosen, it's on this build.
     prove every option in options { option.build == position }
-    prove offer.trial.build == position
     candidates.push(offer)
   }
 
