@@ -1,12 +1,14 @@
 # flakehunt
-Tells you which build to test next when a bug appears only sometimes, and names the likely culprit once one stands out. It doesn't run your tests: you add each result to a file, and ask again.
+flakehunt helps you find the change that introduced a bug which only appears sometimes. Halving the list of builds goes wrong for such a bug, because a broken build usually passes. flakehunt weighs every pass and failure instead. It tells you which build to test next, and how many times, until one change stands out as the likely culprit.
 
-To build it, you need `cc` and the GNU C library. Keep the folder tmp/main.foreign beside the program.
+It doesn't run your tests. You keep the builds and their results in a file, and ask for advice each time that you've added to it.
+
+## Running a hunt
+To build the program, you need Stet, `cc` and the GNU C library. This command writes it to tmp/main. If you move it, keep the folder tmp/main.foreign beside it.
 
     stet build
 
-## A hunt
-Put this in hunt.txt:
+A hunt's file says how long one run of the test takes, and how long it takes to switch builds. It lists the builds, oldest first, and the results so far. Put this in hunt.txt:
 
     run 30s
     switch 5m
@@ -46,7 +48,9 @@ Ask for advice:
 
     A broken build fails about 1 run in 5.
 
-The rows are alternatives, best first. The time is an average that includes the switch, and one bit is worth a halving of the suspects. Record every run, passes too, and say which build is in place:
+The first line says what to do. The rows under it are alternatives, best first. Their time is an average that includes the switch, and one bit is worth a halving of the suspects.
+
+Say that r105 passes three times and then fails, and that r103 later passes 30 times. Record every run, passes too, and ask again, saying which build is now in place:
 
     $ printf 'pass r105 3\nfail r105\npass r103 30\n' >> hunt.txt
     $ tmp/main hunt.txt --current r103
@@ -55,6 +59,28 @@ The rows are alternatives, best first. The time is an average that includes the 
       49.0%  r105 Fix the pool's build
 
     A broken build fails about 1 run in 4.
+
+That's a *verdict*, and it ends the hunt. The bug most likely began with r104 or r105, and no test can say which, because r104 can't be tested.
+
+## The file and the options
+| Line | Meaning |
+|-|-|
+| `build NAME [DESCRIPTION]` | Write one for each build, oldest first. Each build has to contain all the earlier ones (see "Listing the builds"). |
+| `run TIME` | This is how long one test takes, such as `250ms` or `1h30m`. It's required. |
+| `switch TIME` | This is how long it takes to change builds. It's required, and may be `0s`. |
+| `switch TO TIME` | This is how long it takes to switch to one build. |
+| `switch FROM TO TIME` | This is how long it takes from one build to another, in that direction. The most specific `switch` line applies. |
+| `untestable BUILD...` | These builds can't be tested. |
+| `pass BUILD [COUNT]`, `fail BUILD [COUNT]` | These are results, and they add up. A file may have a billion runs in all. |
+| `seen BUILD` | This is a *sighting*: a reported failure, with no count of the runs around it. The build may be untestable, and repeating the line changes nothing. |
+| `background PERCENT%` | This is the *background rate*: how often the test fails without the bug. It runs from `0%` to `50%`, with up to four decimals. The default is `0%`, which means that there's none. |
+
+Only the order of the `build` lines matters. Blank lines and lines that start with `#` are skipped. With no file, or `-`, the program reads standard input. It has two options:
+
+- `--current BUILD` names the build that's in place, which costs nothing to switch to.
+- `--confidence PERCENT` is how likely an answer has to be before it's named. It has to be above 50 and at most 99.9999, and the default is 95.
+
+It exits with 0 after any advice, 1 for a mistake in the file, 2 for a bad option or a file that can't be read, and 3 if its output can't be written. If it writes to a pipe that has been closed, it ends quietly with 141.
 
 ## Listing the builds
 **Each build has to contain all the earlier ones,** however you make the list. The program can't check that. If a commit from a side branch stands after a bug that it doesn't contain, its passes clear the real culprit, and an innocent change is blamed. This writes a list that's safe, in which a merge stands for all that it brought in:
@@ -87,61 +113,79 @@ To find that rate, look at the test's history from well before the trouble began
 
 **It's safer to guess high than low.** A rate that's too low makes ordinary failures look like the bug, and can blame the wrong change. One that's a little high mostly costs more runs. But keep it well below how often the test fails now, or the bug itself will pass for background.
 
-Failures then rule nothing out, and only shift the odds. The newest build that a verdict blames has to have failed twice, and a verdict says what it has explained away:
+Failures then rule nothing out, and only shift the odds. Record every one, whatever you think caused it. The newest build that a verdict blames has to have failed twice, and a verdict says what it has explained away. Put this in flaky.txt:
 
-    Likely culprit (>99.9%): b4
+    run 30s
+    switch 5m
+    background 2%
+    build b0
+    build b1
+    build b2
+    pass b1 97
+    fail b1 3
+    pass b2 35
+    fail b2 15
+
+The failures on b1 don't get it blamed:
+
+    $ tmp/main flaky.txt
+    Likely culprit (>99.9%): b2
 
     A broken build fails about 1 run in 3, counting the background.
     Put down to the background: 3 failures in 100 runs of cleared builds.
 
-A sighting then rules nothing out either, and leaves the odds as they were. It's one of those two failures, so the build still has to fail once in a counted run. If a verdict clears a build that has a sighting, it says so, as in `Put down to the background: the failure seen on b2.`
-
-Record every failure, whatever you think caused it, and expect more rounds of advice, since any failure ends a batch. Showing that no build has the bug is slow: at 2%, it takes about 4,000 runs of the newest build.
+A sighting then rules nothing out either, and leaves the odds as they were. It's one of those two failures, so the build still has to fail once in a counted run. If a verdict clears a build that has a sighting, it says so, as in `Put down to the background: the failure seen on b1.`
 
 ## If a verdict has a warning
+A warning says that the results don't fit the verdict. Put this in stray.txt:
+
+    run 30s
+    switch 5m
+    build b0
+    build b1
+    build b2
+    pass b0 1000
+    fail b0
+    pass b1 1000
+    pass b2 50
+    fail b2 50
+
+The file has no background rate, so the one failure on b0 takes the blame:
+
+    $ tmp/main stray.txt
     Likely culprit (100%): b0 (or earlier)
     Warning: b2 failed 50 of 100 runs, but the other broken builds failed 1 of 2,001. This verdict may be wrong.
 
-A verdict has two sides: the *cleared* builds, and the *broken* ones, which are the newest that it names and all later ones. Its chance supposes that the builds on a side all fail equally often, and a warning says that they don't. The usual causes are:
-- **A background rate that's missing or too low,** so that a stray failure on an old build took the blame. Measure the rate, and ask again.
-- **A second bug,** which makes the later builds fail more often. Hunt for each in a list of its own, and give the first one's rate as the second's background.
-- **A later fix,** or a change that hides the bug. End the list at the last build that still fails.
+    A broken build fails about 1 run in 41.
+
+A verdict has two sides: the *cleared* builds, and the *broken* ones, which are the newest that it names and all later ones. Its chance supposes that the builds on a side all fail equally often, and a warning says that they don't. There are three usual causes:
+- **The background rate is missing or too low,** so that a stray failure on an old build took the blame. Measure the rate, and ask again.
+- **There's a second bug,** which makes the later builds fail more often. Hunt for each in a list of its own, and give the first one's rate as the second's background.
+- **A later change fixed the bug,** or hid it. End the list at the last build that still fails.
 
 A build's expected failures, E, are its runs times its side's failures, divided by its side's runs. Untestable builds count, and sightings don't. It's out of line if its failures differ from E, either way, by more than 4 and by more than 4√E. The warning names the one that's out by the most times √E, or the older in a tie. It changes nothing else, and advice to test never has one.
 
 **A wrong verdict may get no warning.** It takes enough runs on at least two builds of one side to show that they differ.
 
-## The file and the options
-| Line | Meaning |
-|-|-|
-| `build NAME [DESCRIPTION]` | One for each build, oldest first. Each has to contain all the earlier ones. See "Listing the builds". |
-| `run TIME` | How long one test takes, such as `250ms` or `1h30m`. Required. |
-| `switch TIME` | How long it takes to change builds. Required, and may be `0s`. |
-| `switch TO TIME` | The same, for a switch to one build. |
-| `switch FROM TO TIME` | The same, from one build to another, in that direction. The most specific line applies. |
-| `background PERCENT%` | How often the test fails without the bug, from `0%` to `50%`, with up to four decimals. The default is `0%`. |
-| `untestable BUILD...` | Builds that can't be tested. |
-| `pass BUILD [COUNT]`, `fail BUILD [COUNT]` | Results, which add up. A file may have a billion runs in all. |
-| `seen BUILD` | A reported failure, with no count of the runs around it. The build may be untestable, and repeating the line changes nothing. |
-
-Blank lines and lines that start with `#` are skipped. With no file, or `-`, it reads standard input.
-
-- `--current BUILD` names the build that's in place, which costs nothing to switch to.
-- `--confidence PERCENT` is how likely an answer has to be before it's named. The default is 95.
-
-It exits with 0 after any advice, 1 for a mistake in the file, 2 for a bad option or a file that can't be read, and 3 if its output can't be written. If it writes to a pipe that has been closed, it ends quietly with 141.
+## Limits
+- With any background rate, however small, passes can dismiss a sighting. A hunt with no bug may hardly end: at 2%, it takes about 4,000 runs of the newest build. And since any failure ends a batch, a quick test gets tiny batches, and many rounds of advice.
+- With a background rate, one failure on an untestable newest build can all but blame it.
+- If a report is on an untestable newest build that's the culprit, confirming it can take tens of thousands of passes or more.
+- A confidence that can't be reached is pursued with no warning. For example, passes can make it at most 99.997% sure that no build has the bug. That falls to about 99.8% with a background rate of 2%, and 99.4% with one of 50%.
+- Verdicts on a rare bug are right less often than they say. With 200 builds and a bug of 1 run in 100, 88 of 100 simulated hunts were right, and 84 of 100 that began with a sighting.
+- If the file's last line is a `build` line with no newline, a result that you append can be hidden in its description.
 
 ## How it weighs the results
-It assumes that every build fails at the background rate, each run independently. On the culprit and all later builds, a run that escapes that still fails at the bug's own unknown rate, so 2% and 20% make 21.6%. With no background rate, leave out failures that have another cause. It sums over every rate for each starting point, using the C library's `lgamma`, `log1p` and `exp`, which run in the program's own process. With a background rate, that sum is taken over a fine grid of rates. It looks one batch ahead.
+The program assumes that every build fails at the background rate, each run independently. On the culprit and all later builds, a run that escapes that still fails at the bug's own unknown rate, so 2% and 20% make 21.6%. With no background rate, leave out failures that have another cause. The program sums over every rate for each starting point, using the C library's `lgamma`, `log1p` and `exp`, which run in the program's own process. With a background rate, that sum is taken over a fine grid of rates. It looks one batch ahead.
 
-A batch's efficiency is the information that it's expected to give about the culprit, divided by its expected time. That counts whether the batch fails, and not on which run. A build's worth is the bits per second of its most efficient batch. The rows are ordered by worth, and "Next" names the first.
+A *trial* is a batch of runs on one build, which stops at the first failure. A batch's efficiency is the information that it's expected to give about the culprit, divided by its expected time. That counts whether the batch fails, and not on which run. A build's worth is the bits per second of its most efficient batch. The rows are ordered by worth, and "Next" names the first.
 
 A build that costs nothing to switch to, because it's in place or its switch is `0s`, is shown with its longest batch that's over four fifths as efficient as its best. That saves you asking again after every run. It's still ranked by its worth, so it may stand above a row whose printed figures look better.
 
 A trial that confirms an answer, which is likely enough but still lacks results, is sized by what it lacks, whatever the switch costs. For passes, you're asked for just the one or two. For a failure, you're asked for the smallest batch whose chance of failing is at least half of the answer's chance, or the largest if there's none.
 
 ## What's proved
-The rules below hold on every run that gives advice, whatever numbers the C library returns. They have three limits:
+Stet proves the rules below for every run that gives advice, whatever numbers the C library returns. In short, a single pass never clears a build, an untestable build is never recommended, and suspects that no test can separate are named together. The proofs leave out three things:
 - **No figure is proved right.** The chances, the failure rate, and each batch's time and bits are only tested, as is the list of batch sizes. The rules say what's done with those figures.
 - **Most of the printed output is only tested.** The rules are about the answer that the program works out. Only those under "Printing" are about what you see.
 - **No rule says that a verdict is the real culprit.** The program assumes that every build listed after the culprit has the bug too, and doesn't check that.
@@ -178,19 +222,22 @@ The rules below hold on every run that gives advice, whatever numbers the C libr
 - If a verdict clears a build that has a counted failure, the output ends with a "Put down to the background" line. If it clears one that has a sighting, there's such a line for that too. Those lines are given the totals of all the cleared builds, and the name of each that has a sighting. That they print those correctly is only tested.
 
 ## What's only tested
-- The odds, each batch's figures, which switching time applies, and the later rows, against a slow model that tries 2,000 failure rates one by one, with and without a background rate and sightings. That model also checks the whole choice of trials against every batch on every testable build.
-- The printed words. src/printed.tests reads back every name and figure that the command prints for hundreds of random files of up to 12 builds, and compares them with that model. Those runs use Stet's own math in place of the C library's.
-- The order of the suspects, ties included, against exact odds.
-- That a file is accepted in any order, and gives the same output however its results are split among lines.
-- That sightings leave the remaining suspects' odds against one another as they were, and never raise the estimated rate.
-- That `background 0%` gives the same output as no such line.
-- The grid of rates, against an exact sum for up to 300 failures, and against 40-digit figures for nine results of a billion runs each.
-- The messages for mistakes, the exit codes, and the limits on `--confidence`.
-- That following the advice ends, and finds the culprit about as often as it says. test/hunts.py plays 280 hunts for planted bugs, 80 of them with a background rate and 40 that begin with a sighting.
-- That the git commands above lead to the commit with the bug. test/git_lists.py runs them on random histories with merges, and needs git.
-- That a background rate that's measured to a hundred failures is good enough for a bug that about doubles it. test/measured_background.py tries 400 such measurements.
-- That rounding error doesn't make a useless trial look worthwhile, with tens of thousands of builds or up to a billion failures.
-- Long histories. test/large.sh has one of 100,000 builds and a billion runs, whose advice takes a second or two. Another has a background rate and results on a thousand builds, and is as quick, as is one with a sighting on every build. With a background rate and results on all 100,000, it took from 1 to 20 seconds when timed by hand.
+- The odds, each batch's figures, the switching time that applies and the later rows are compared with a slow model. It tries 2,000 failure rates one by one, with and without a background rate and sightings. It also checks the whole choice of trials against every batch on every testable build.
+- Every name and figure that's printed is read back and compared with that model, for hundreds of random files of up to 12 builds. Those runs use Stet's own math in place of the C library's.
+- The order of the suspects, ties included, is compared with exact odds.
+- A file is accepted in any order, and gives the same output however its results are split among lines.
+- Sightings leave the remaining suspects' odds against one another as they were, and never raise the estimated rate.
+- `background 0%` gives the same output as no such line.
+- The grid of rates is compared with an exact sum for up to 300 failures, and with 40-digit figures for nine results of a billion runs each.
+- Mistakes get the right messages and exit codes, and `--confidence` keeps to its limits.
+- Following the advice ends, and usually finds the culprit. test/hunts.py plays 280 hunts among 64 builds, 80 of them with a background rate and 40 that begin with a sighting. Their bugs fail at least 1 run in 50, and at least 85% of each kind of hunt have to be right.
+- The examples above print what's shown. test/readme_examples.py runs them.
+- The git commands above lead to the commit with the bug. test/git_lists.py runs them on random histories with merges, and needs git.
+- A background rate that's measured to a hundred failures is good enough for a bug that about doubles it. test/measured_background.py tries 400 such measurements.
+- Rounding error doesn't make a useless trial look worthwhile, with tens of thousands of builds or up to a billion failures.
+- Long histories get advice quickly. test/large.sh has one of 100,000 builds and a billion runs, which takes a second or two. Another has a background rate and results on a thousand builds, and is as quick, as is one with a sighting on every build. With a background rate and results on all 100,000, it took from 1 to 20 seconds when timed by hand.
+
+To check all of this, run `stet prove --thorough` and then `stet test --thorough --scripts`.
 
 ## What's checked as it runs
-That a file has at most a billion runs, that a run takes some time, that no time is negative, and that the confidence is within its limits. The program isn't proved never to panic.
+The program checks that a file has at most a billion runs, that a run takes some time, that no time is negative, and that the confidence is within its limits. It isn't proved never to panic.
